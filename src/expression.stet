@@ -1,0 +1,115 @@
+// Arithmetic expressions, and what they're worth at a point. `value_at` is the definition that all
+// of the claims about answers rest on.
+import big { Integer }
+import ./fraction { Fraction }
+
+pub type Exponent = Int where 0 <= it <= 1_000_000_000
+
+// Variables are numbered from 0. Their names are kept apart, in the inequality.
+pub type Expression =
+  | number(Fraction)
+  | variable(Size)
+  | negated(Expression)
+  | sum(Expression, Expression)
+  | product(Expression, Expression)
+  | power(Expression, Exponent)
+
+// A fraction for each variable, all over one denominator. Variables past the end of the list are 0.
+pub data Point { numerators: List<Integer>, denominator: Integer } where denominator.sign() > 0
+
+pub fn Point.of(coordinates: [Fraction]) -> Point {
+  var denominator = fraction.one()
+  for coordinate in coordinates {
+    common = fraction.gcd(denominator, coordinate.denominator)
+    denominator = denominator.mul(fraction.divide_exactly(coordinate.denominator, common))
+  }
+
+  numerators = coordinates.map(coordinate => {
+    coordinate.numerator.mul(fraction.divide_exactly(denominator, coordinate.denominator))
+  })
+
+  Point { numerators, denominator }
+}
+
+pub fn Point.coordinate(self, variable: Size) -> Fraction {
+  numerator = if variable < @numerators.size { @numerators[variable] } else { Integer.from_int(0) }
+  Fraction { numerator, denominator: @denominator }
+}
+
+pub spec fn Point.numerator_of(self, variable: Int) -> Int {
+  if 0 <= variable < @numerators.size { @numerators[variable].value() } else { 0 }
+}
+
+// The number top/bottom.
+pub spec data Ratio { top: Int, bottom: Int }
+
+pub spec fn Expression.value_at(self, point: Point) -> Ratio {
+  claim result.bottom > 0
+
+  match self {
+    :number(number) => Ratio { top: number.numerator.value(), bottom: number.denominator.value() }
+    :variable(variable) => {
+      Ratio { top: point.numerator_of(variable), bottom: point.denominator.value() }
+    }
+    :negated(inner) => {
+      a = inner.value_at(point)
+      Ratio { top: -a.top, bottom: a.bottom }
+    }
+    :sum(first, second) => {
+      a = first.value_at(point)
+      b = second.value_at(point)
+      Ratio { top: a.top * b.bottom + b.top * a.bottom, bottom: a.bottom * b.bottom }
+    }
+    :product(first, second) => {
+      a = first.value_at(point)
+      b = second.value_at(point)
+      Ratio { top: a.top * b.top, bottom: a.bottom * b.bottom }
+    }
+    :power(base, exponent) => {
+      a = base.value_at(point)
+      Ratio { top: big.power(a.top, exponent), bottom: big.power(a.bottom, exponent) }
+    }
+  }
+}
+
+pub fn Expression.evaluate(self, point: Point) -> Fraction {
+  claim result.numerator.value() == @value_at(point).top
+  claim result.denominator.value() == @value_at(point).bottom
+
+  match self {
+    :number(number) => number
+    :variable(variable) => point.coordinate(variable)
+    :negated(inner) => inner.evaluate(point).neg()
+    :sum(first, second) => first.evaluate(point).add(second.evaluate(point))
+    :product(first, second) => first.evaluate(point).mul(second.evaluate(point))
+    :power(base, exponent) => base.evaluate(point).pow(exponent)
+  }
+}
+
+// This and `product_of` build a balanced tree, so that a long list can't overflow the stack.
+pub fn sum_of(terms: [Expression]) -> Expression {
+  match terms {
+    [] => :number(Fraction(0))
+    [only] => only
+    else => :sum(sum_of(terms[..terms.size / 2]), sum_of(terms[terms.size / 2..]))
+  }
+}
+
+pub fn product_of(factors: [Expression]) -> Expression {
+  half = factors.size / 2
+  match factors {
+    [] => :number(Fraction(1))
+    [only] => only
+    else => :product(product_of(factors[..half]), product_of(factors[half..]))
+  }
+}
+
+// Returns the terms of a sum, from left to right. Anything else is its own only term.
+pub fn Expression.terms(self) -> List<Expression> {
+  if self is :sum(first, second) { first.terms() + second.terms() } else { [self] }
+}
+
+// Returns the factors of a product, in the same way.
+pub fn Expression.factors(self) -> List<Expression> {
+  if self is :product(first, second) { first.factors() + second.factors() } else { [self] }
+}
