@@ -1,0 +1,38 @@
+// The question that a coach asks, and what it means.
+import ./expression { Expression, Point }
+
+pub table Relation | symbol: Str {
+  at_least         | ">="
+  at_most          | "<="
+}
+
+pub data Inequality {
+  names: List<Text>,  // of the variables, by number
+  left: Expression,
+  relation: Relation,
+  right: Expression,
+  nonnegative: List<Size> = [],  // the variables that are at least 0
+}
+
+pub spec fn Inequality.conditions_hold_at(self, point: Point) -> Bool {
+  every variable in @nonnegative { point.numerator_of(variable) >= 0 }
+}
+
+pub spec fn Inequality.holds_at(self, point: Point) -> Bool {
+  left = @left.value_at(point)
+  right = @right.value_at(point)
+  match @relation {
+    :at_least => left.top * right.bottom >= right.top * left.bottom
+    :at_most => left.top * right.bottom <= right.top * left.bottom
+  }
+}
+
+// The side that's said to be larger, minus the other.
+pub fn Inequality.difference(self) -> Expression {
+  claim every point: Point { @holds_at(point) == (result.value_at(point).top >= 0) }
+
+  match @relation {
+    :at_least => :sum(@left, :negated(@right))
+    :at_most => :sum(@right, :negated(@left))
+  }
+}

@@ -1,0 +1,165 @@
+// Reads an inequality as a coach would type it, such as "a^2 + b^2 >= 2ab".
+import big { Integer }
+import scan { Scanner }
+import system
+import ./expression { Exponent, Expression, Point }
+import ./fraction { Fraction }
+import ./inequality { Inequality, Relation }
+
+const digits = ascii_set("0123456789")
+
+// These would otherwise be read as products of variables, as in s*q*r*t*(x).
+const function_names: List<Text> = [
+  "sqrt", "cbrt", "abs", "min", "max", "sin", "cos", "tan", "exp", "log", "ln", "sum", "prod",
+  "cyc", "sym", "floor", "ceil",
+]
+
+// Fails with a scan.ParseError. No variable of the result is nonnegative yet.
+pub fn parse(text: Str) -> Inequality {
+  var parser = Parser { input: scan.new(text), names: variable_names(text) }
+  {
+    left = parser.read_sum()
+    relation = parser.read_relation()
+    right = parser.read_sum()
+    if parser.input.skip_to_token() is not none {
+      fail parser.input.error("expected an operator or the end")
+    }
+
+    Inequality { names: parser.names, left, relation, right }
+  } catch TooDeep {} {
+    fail parser.input.error("the parentheses are nested too deeply")
+  }
+}
+
+// A name is a letter and any digits after it, so "ab" is two names and "x12" is one.
+fn eat_name(edit input: Scanner) -> Text? {
+  if not (try input.peek_byte()).is_letter() { return none }
+  start = input.offset()
+  _ = input.next()
+  input.skip_while(digits)
+  input.text_since(start)
+}
+
+// Returns each name once, in alphabetical order, with x2 before x10.
+fn variable_names(text: Str) -> List<Text> {
+  var input = scan.new(text), names = Set<Text>()
+  while not input.is_at_end() {
+    if eat_name(edit input) is some(name) { names.add(name) } else { _ = input.next() }
+  }
+
+  names.keys().sorted_by(name => (name[0], name.size, name[..]))
+}
+
+type Parser { input: Scanner, names: List<Text> }
+
+fn Parser.eat_any(edit self, spellings: [Str]) -> Bool {
+  for spelling in spellings {
+    if @input.eat_token(spelling) { return true }
+  }
+
+  false
+}
+
+fn Parser.read_relation(edit self) -> Relation {
+  if @eat_any([">=", "≥"]) { return :at_least }
+  if @eat_any(["<=", "≤"]) { return :at_most }
+  if @input.peek() is some('>' | '<') {
+    fail @input.error("a mix of squares can't prove a strict inequality, so write >= or <=")
+  }
+
+  fail @input.error("expected an operator, >= or <=")
+}
+
+fn Parser.read_sum(edit self) -> Expression {
+  max_depth 500
+
+  var terms: List<Expression> = [@read_signed_product()]
+  loop {
+    if @eat_any(["+"]) {
+      terms.push(@read_signed_product())
+    } else if @eat_any(["-", "−"]) {
+      terms.push(:negated(@read_signed_product()))
+    } else {
+      return expression.sum_of(terms)
+    }
+  }
+}
+
+fn Parser.read_signed_product(edit self) -> Expression {
+  if @eat_any(["-", "−"]) { return :negated(@read_product()) }
+  _ = @eat_any(["+"])
+  @read_product()
+}
+
+fn Parser.read_product(edit self) -> Expression {
+  var factors: List<Expression> = [@read_power()]
+  loop {
+    if @eat_any(["*", "·", "×"]) {
+      factors.push(@read_power())
+    } else if @eat_any(["/"]) {
+      factors.push(:number(@read_reciprocal()))
+    } else if @input.skip_to_token() is some(next) and (next == '(' or next.is_letter()) {
+      factors.push(@read_power())
+    } else {
+      return expression.product_of(factors)
+    }
+  }
+}
+
+// Reads a divisor, and returns 1 over it.
+fn Parser.read_reciprocal(edit self) -> Fraction {
+  _ = @input.skip_to_token()
+  start = @input.offset()
+  divisor = @read_power()
+  if not variable_names(@input.text_since(start)).is_empty() {
+    fail @input.error_at(start, "a polynomial can't divide by a variable, so multiply it out first")
+  }
+
+  value = divisor.evaluate(Point.of([]))
+  reciprocal = value.reciprocal() else fail @input.error_at(start, "this divides by zero")
+  reciprocal.reduced()
+}
+
+fn Parser.read_power(edit self) -> Expression {
+  base = @read_atom()
+  if not @eat_any(["^", "**"]) { return base }
+  _ = @input.skip_to_token()
+  start = @input.offset()
+  number = @input.eat_while(digits).to_int()
+  if number is some(whole) and Exponent.of(whole) is some(exponent) and not @input.eat(".") {
+    return :power(base, exponent)
+  }
+
+  fail @input.error_at(start, "expected a whole exponent from 0 to 1,000,000,000")
+}
+
+fn Parser.read_atom(edit self) -> Expression {
+  if @input.skip_to_token() is some(next) and next.is_digit() { return :number(@read_number()) }
+  if @eat_any(["("]) {
+    inner = @read_sum()
+    if not @eat_any([")"]) { fail @input.error("expected an operator or )") }
+    return inner
+  }
+
+  if function_names.first_where(name => @input.rest.starts_with(name)) is some(function)
+      and @input.rest[function.size..].trim_start().starts_with("(") {
+    fail @input.error("{function} isn't a polynomial. If you meant a product, write * before the (")
+  }
+
+  name = eat_name(edit @input) else fail @input.error("expected a number, a variable or (")
+  :variable(@names.find(name) else panic("every name was collected"))
+}
+
+// A decimal is exact, so 0.1 is 1/10.
+fn Parser.read_number(edit self) -> Fraction {
+  var written = copy @input.eat_while(digits), places: Size = 0
+  if @input.eat(".") {
+    decimals = @input.eat_while(digits)
+    if decimals.is_empty() { fail @input.error("expected a digit after the point") }
+    written += decimals
+    places = decimals.size
+  }
+
+  numerator = Integer.parse_decimal(written, system.no_limit) else panic("it's all digits")
+  Fraction { numerator, denominator: Integer.from_int(10).pow(places) }.reduced()
+}

@@ -1,0 +1,63 @@
+// The value of a left side, where the variables are 2, 3 and 5 in alphabetical order.
+fn value(side: Str) -> Text {
+  "{parse("{side} >= 0").left.evaluate(Point.of([Fraction(2), Fraction(3), Fraction(5)]))}"
+}
+
+test value {
+  "a + b*c"      => "17"
+  "c - b - a"    => "0"
+  "2abc"         => "60"
+  "ab^2"         => "18"
+  "a^2b"         => "12"
+  "-a^2"         => "-4"
+  "a - -b"       => "5"
+  "+a**3"        => "8"
+  "(a+b)(b+c)^2" => "320"
+  "1/3 a"        => "2/3"
+  "a/2/5"        => "1/5"
+  "a/(1 - 4)^3"  => "-2/27"
+  "0.1a + 1.50"  => "17/10"
+  "a·b − 2×c"    => "-4"
+  "x10 - x2^2"   => "-1"
+  "0^0"          => "1"
+  "ab*s*(1)"     => "30"
+}
+
+test "both relations are read, and the names are sorted" {
+  expect parse(each("y >= x", "y≥x")).relation == :at_least
+  expect parse(each("y <= x", "y≤x")).relation == :at_most
+  expect parse("x10 + b x2 >= B + b").names == ["B", "b", "x2", "x10"]
+}
+
+fn refusal(text: Str) -> Text {
+  _ = parse(text) catch e { return "{e.column}: {e.message}" }
+  "accepted"
+}
+
+test refusal {
+  ""                  => "1: expected a number, a variable or ("
+  "a + b"             => "6: expected an operator, >= or <="
+  "a = b"             => "3: expected an operator, >= or <="
+  "a > b"             => "3: a mix of squares can't prove a strict inequality, so write >= or <="
+  "a >= b >= c"       => "8: expected an operator or the end"
+  "a 2 >= 0"          => "3: expected an operator, >= or <="
+  "a^2^3 >= 0"        => "4: expected an operator, >= or <="
+  "(a >= 0"           => "4: expected an operator or )"
+  "1/a >= 0"          => "3: a polynomial can't divide by a variable, so multiply it out first"
+  "a/(1-1) >= 0"      => "3: this divides by zero"
+  "a^-1 >= 0"         => "3: expected a whole exponent from 0 to 1,000,000,000"
+  "a^0.5 >= 0"        => "3: expected a whole exponent from 0 to 1,000,000,000"
+  "a^1000000001 >= 0" => "3: expected a whole exponent from 0 to 1,000,000,000"
+  "1. >= 0"           => "3: expected a digit after the point"
+  "2sqrt (ab) >= 0"   => "2: sqrt isn't a polynomial. If you meant a product, write * before the ("
+}
+
+test "deep nesting is refused" {
+  expect refusal("(".repeat(5000)).ends_with("the parentheses are nested too deeply")
+}
+
+test "damaged input is read or refused, and never panics" (position: u8, replacement: Text) {
+  text = "1.5(a + b1)^2/3 - c >= -2ab"
+  at = Int(position) % text.size
+  expect refusal(text[..at] + replacement + text[at + 1..]).size > 0
+}
