@@ -1,0 +1,22 @@
+import ./parser
+import ./samples { Place, Shape }
+
+fn rewritten(side: Str) -> Text {
+  inequality = parser.parse("{side} >= 0")
+  write(inequality.left, inequality.names)
+}
+
+test rewritten {
+  "2ab^2-c"         => "2*a*b^2 - c"
+  "(a+b)^2/3"       => "(a + b)^2/3"
+  "a-(b-c)+(a+b)"   => "a - (b - c) + a + b"
+  "-(-a)^2 - -b"    => "-(-a)^2 - (-b)"
+  "0.5^2 + (a^2)^3" => "(1/2)^2 + (a^2)^3"
+  "a/(-2)"          => "a*(-1/2)"
+}
+
+test "what's written reads back with the same value" (shape: Shape, place: Place) {
+  original = shape.expression()
+  read_back = parser.parse("{write(original, samples.names)} >= a + b + c").left
+  expect read_back.evaluate(place.point()).compare(original.evaluate(place.point())) == 0
+}

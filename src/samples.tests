@@ -1,0 +1,36 @@
+// Small expressions and points in three variables, for tests with generated inputs.
+import ./expression { Expression, Point }
+import ./fraction { Fraction }
+
+pub const names: List<Text> = ["a", "b", "c"]
+
+pub type Variable = Int where 0 <= it <= 2
+pub type Small = Int where -5 <= it <= 5
+pub type SmallPositive = Int where 1 <= it <= 4
+pub type SmallExponent = Int where 0 <= it <= 3
+pub data SmallFraction { top: Small, bottom: SmallPositive }
+
+pub fn SmallFraction.fraction(self) -> Fraction { Fraction(@top, @bottom) }
+
+pub type Shape =
+  | number(SmallFraction)
+  | variable(Variable)
+  | negated(Shape)
+  | sum(Shape, Shape)
+  | product(Shape, Shape)
+  | power(Shape, SmallExponent)
+
+pub fn Shape.expression(self) -> Expression {
+  match self {
+    :number(number) => :number(number.fraction())
+    :variable(variable) => :variable(variable)
+    :negated(inner) => :negated(inner.expression())
+    :sum(first, second) => :sum(first.expression(), second.expression())
+    :product(first, second) => :product(first.expression(), second.expression())
+    :power(base, exponent) => :power(base.expression(), exponent)
+  }
+}
+
+pub data Place { coordinates: [SmallFraction; 3] }
+
+pub fn Place.point(self) -> Point { Point.of(@coordinates.map(each => each.fraction())) }
