@@ -1,0 +1,18 @@
+test "zeros at the end make no difference" {
+  expect Monomial.of([0, 1, 0, 0]) == Monomial.variable(1)
+  expect Monomial.of([0, 0]) == Monomial.one()
+}
+
+test "multiplying adds the exponents" {
+  product = Monomial.of([2, 1]).mul(Monomial.of([1, 0, 4]))
+  expect product == Monomial.of([3, 1, 4]) and product.degree() == 8
+}
+
+test "an exponent that grows too large is a failure" {
+  expect Monomial.of([1_000_000_000]).mul(Monomial.variable(0)) fails DegreeTooLarge {}
+}
+
+test "a^2 > a*b > a > b > 1" {
+  expect Monomial.of([2]) > Monomial.of([1, 1]) > Monomial.of([1]) > Monomial.of([0, 1])
+  expect Monomial.of([0, 1]) > Monomial.one()
+}
