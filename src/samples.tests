@@ -1,6 +1,8 @@
 // Small expressions and points in three variables, for tests with generated inputs.
 import ./expression { Expression, Point }
 import ./fraction { Fraction }
+import ./inequality { Inequality }
+import ./parser
 
 pub const names: List<Text> = ["a", "b", "c"]
 
@@ -34,3 +36,13 @@ pub fn Shape.expression(self) -> Expression {
 pub data Place { coordinates: [SmallFraction; 3] }
 
 pub fn Place.point(self) -> Point { Point.of(@coordinates.map(each => each.fraction())) }
+
+// `nonnegative` has the letter of each variable that's at least 0.
+pub fn asked(text: Str, nonnegative: Str = "") -> Inequality {
+  var inequality = parser.parse(text)
+  for variable, name in copy inequality.names {
+    if nonnegative.contains(name) { inequality.nonnegative.push(variable) }
+  }
+
+  inequality
+}

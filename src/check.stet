@@ -1,0 +1,89 @@
+// The searches only propose answers. These checks decide whether one may be given.
+import ./expansion
+import ./expression { Expression, Point }
+import ./inequality { Inequality }
+
+// A positive mix adds and multiplies squares, nonnegative variables and nonnegative numbers.
+pub spec fn is_positive_mix(mix: Expression, nonnegative: [Size]) -> Bool {
+  match mix {
+    :number(weight) => weight.numerator.value() >= 0
+    :variable(variable) => nonnegative.has(variable)
+    :negated(_) => false
+    :sum(first, second) | :product(first, second) => {
+      is_positive_mix(first, nonnegative) and is_positive_mix(second, nonnegative)
+    }
+    :power(_, exponent) => exponent == 2
+  }
+}
+
+pub spec fn are_equal_at(first: Expression, second: Expression, point: Point) -> Bool {
+  a = first.value_at(point)
+  b = second.value_at(point)
+  a.top * b.bottom == b.top * a.bottom
+}
+
+pub spec fn is_proof(inequality: Inequality, mix: Expression) -> Bool {
+  is_positive_mix(mix, inequality.nonnegative)
+    and every point: Point { are_equal_at(inequality.difference(), mix, point) }
+}
+
+pub spec fn is_counterexample(inequality: Inequality, point: Point) -> Bool {
+  inequality.conditions_hold_at(point) and not inequality.holds_at(point)
+}
+
+pub spec fn is_true(inequality: Inequality) -> Bool {
+  every point: Point {
+    if inequality.conditions_hold_at(point) { inequality.holds_at(point) }
+  }
+}
+
+pub fn accepts_proof(inequality: Inequality, mix: Expression) -> Bool {
+  claim if succeeds and result { is_proof(inequality, mix) }
+  claim if succeeds and result { is_true(inequality) }
+
+  accepted = has_no_negative_part(mix, inequality.nonnegative)
+    and expansion.expands_to_zero(:sum(inequality.difference(), :negated(mix)))
+  prove every point: Point {
+    if accepted and inequality.conditions_hold_at(point) { inequality.holds_at(point) }
+  } by {
+    positive_mix_is_nonnegative(inequality, mix, point)
+  }
+
+  accepted
+}
+
+fn has_no_negative_part(mix: Expression, nonnegative: [Size]) -> Bool {
+  claim result == is_positive_mix(mix, nonnegative)
+
+  match mix {
+    :number(weight) => weight.sign() >= 0
+    :variable(variable) => nonnegative.has(variable)
+    :negated(_) => false
+    :sum(first, second) | :product(first, second) => {
+      has_no_negative_part(first, nonnegative) and has_no_negative_part(second, nonnegative)
+    }
+    :power(_, exponent) => exponent == 2
+  }
+}
+
+proof fn positive_mix_is_nonnegative(inequality: Inequality, mix: Expression, point: Point) {
+  require is_positive_mix(mix, inequality.nonnegative), inequality.conditions_hold_at(point)
+  claim mix.value_at(point).top >= 0
+
+  match mix {
+    :sum(first, second) | :product(first, second) => {
+      positive_mix_is_nonnegative(inequality, first, point)
+      positive_mix_is_nonnegative(inequality, second, point)
+    }
+    else => {}
+  }
+}
+
+pub fn accepts_counterexample(inequality: Inequality, point: Point) -> Bool {
+  claim result == is_counterexample(inequality, point)
+
+  difference = inequality.difference().evaluate(point)
+  prove (difference.sign() >= 0) == inequality.holds_at(point)
+  inequality.nonnegative.all(variable => point.coordinate(variable).sign() >= 0)
+    and difference.sign() < 0
+}

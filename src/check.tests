@@ -1,0 +1,33 @@
+import ./fraction { Fraction }
+import ./samples { asked }
+
+// Every inequality and mix here is in a and b.
+fn accepted(text: Str, nonnegative: Str, mix: Str) -> Bool {
+  accepts_proof(asked(text, nonnegative), asked("{mix} >= a + b").left)
+}
+
+test accepted {
+  "a^2 + b^2 >= 2ab", "", "(a - b)^2"                    => true
+  "ab <= (a^2 + b^2)/2", "", "1/2 (a - b)^2"             => true
+  "a^3 + b^3 >= ab(a + b)", "ab", "(a + b)(a - b)^2"     => true
+  "a^3 + b^3 >= ab(a + b)", "a", "(a + b)(a - b)^2"      => false
+  "a^2 + b^2 >= 2ab", "", "(a + b)^2"                    => false
+  "a^2 + b^2 <= 2ab", "", "(a - b)^2"                    => false
+  "a^2 + b^2 >= 2ab", "", "1.0000000000000000001(a-b)^2" => false
+  "a^2 >= b^2", "ab", "a^2 - b^2"                        => false
+  "a^2 >= b^2", "ab", "a^2 + b^2/(-1)"                   => false
+  "(a - b)^3 >= 0", "ab", "(a - b)^3"                    => false
+}
+
+fn breaks(text: Str, nonnegative: Str, a: Int, b: Int) -> Bool {
+  accepts_counterexample(asked(text, nonnegative), Point.of([Fraction(a, 2), Fraction(b, 3)]))
+}
+
+test breaks {
+  "a >= b", "", 1, 2   => true
+  "a <= b", "", 1, 2   => false
+  "a >= b", "", 2, 3   => false
+  "a <= b", "", 2, 3   => false
+  "a >= b", "b", -1, 0 => true
+  "a >= b", "a", -1, 0 => false
+}
