@@ -1,0 +1,39 @@
+// Runs the searches, and gives an answer only once it has passed its check.
+import ./check
+import ./expression { Expression, Point }
+import ./grid
+import ./inequality { Inequality }
+import ./problem { Problem }
+
+pub type Verdict = proved(Expression) | refuted(Point) | undecided
+
+pub fn decide(inequality: Inequality) -> Verdict {
+  // A proof is a mix with no negative weight that equals the difference, so the inequality is true.
+  claim if succeeds and result is :proved(mix) {
+    check.is_proof(inequality, mix) and check.is_true(inequality)
+  }
+
+  // A counterexample meets the conditions and really fails, so a true inequality never gets one.
+  claim if succeeds and result is :refuted(point) {
+    check.is_counterexample(inequality, point) and not check.is_true(inequality)
+  }
+
+  verdict = propose(Problem.of(inequality))
+  is_accepted = match verdict {
+    :proved(mix) => check.accepts_proof(inequality, mix)
+    :refuted(point) => check.accepts_counterexample(inequality, point)
+    :undecided => true
+  }
+
+  if not is_accepted {
+    panic("the searches only propose answers that are exactly right")
+  }
+
+  verdict
+}
+
+fn propose(problem: Problem) -> Verdict {
+  findings = grid.search(problem)
+  if findings.counterexample is some(point) { return :refuted(point) }
+  :undecided
+}
