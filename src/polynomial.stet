@@ -1,6 +1,7 @@
 // Polynomials with whole coefficients of any size.
 import big { Integer }
-import ./fraction
+import ./expression { Point }
+import ./fraction { Fraction }
 import ./monomial { Monomial, Values }
 
 pub data Term { coefficient: Integer, monomial: Monomial }
@@ -166,4 +167,33 @@ pub fn Polynomial.pow(self, exponent: Size) -> Polynomial {
   }
 
   if exponent % 2 == 0 { square } else { @mul(square) }
+}
+
+pub fn Polynomial.coefficient(self, monomial: Monomial) -> Integer {
+  at = @terms.partition_point(term => term.monomial < monomial)
+  if @terms.get(at) is some(term) and term.monomial == monomial { return term.coefficient }
+  Integer.from_int(0)
+}
+
+// Returns the multiple that has no common factor, and whose highest term is positive.
+pub fn Polynomial.primitive(self) -> Polynomial {
+  highest = @terms.last() else return self
+  var common = highest.coefficient.abs()
+  for term in @terms { common = fraction.gcd(common, term.coefficient) }
+  if highest.coefficient.negative { common = common.neg() }
+  Polynomial {
+    terms: @terms.map(term => {
+      Term {
+        coefficient: fraction.divide_exactly(term.coefficient, common),
+        monomial: term.monomial,
+      }
+    }),
+  }
+}
+
+// Returns the primitive multiple of a weighted sum.
+pub fn combine(weights: [Fraction], parts: [Polynomial]) -> Polynomial {
+  var terms = List<Term>()
+  for at, weight in Point.of(weights).numerators { terms.extend(parts[at].scaled(weight).terms) }
+  Polynomial.of(terms).primitive()
 }
