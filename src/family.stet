@@ -111,8 +111,7 @@ pub fn Family.vanishing_at(take self, zeros: [Point]) -> Family {
     pivot = values.find_where(value => value.sign() != 0) else continue
     for other, value in values {
       if other == pivot or value.sign() == 0 { continue }
-      @basis[other] =
-        polynomial.combine([values[pivot], value.neg()], [@basis[other], @basis[pivot]])
+      @basis[other] = polynomial.combine(values[pivot], @basis[other], value.neg(), @basis[pivot])
     }
 
     _ = @basis.remove(pivot)

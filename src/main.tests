@@ -14,6 +14,17 @@ fn expect_refusal(arguments: Str, message: Str) {
   })
 }
 
+test "a proof is an identity, with a line for each square" with scenarios {
+  expect_answer("ab(a+b)/2<=(a^3+b^3)/2 --nonneg a,b", 0, """
+    Proved: a*b*(a + b)/2 <= (a^3 + b^3)/2
+    for all a, b >= 0
+
+    (a^3 + b^3)/2 - a*b*(a + b)/2
+      = 1/2*b*(a - b)^2
+      + 1/2*a*(a - b)^2
+    """)
+}
+
 test "a counterexample shows the value of each side" with scenarios {
   expect_answer("x^2+y>=x --nonneg y", 1, """
     False: x^2 + y >= x

@@ -1,6 +1,5 @@
 // Polynomials with whole coefficients of any size.
 import big { Integer }
-import ./expression { Point }
 import ./fraction { Fraction }
 import ./monomial { Monomial, Values }
 
@@ -191,9 +190,9 @@ pub fn Polynomial.primitive(self) -> Polynomial {
   }
 }
 
-// Returns the primitive multiple of a weighted sum.
-pub fn combine(weights: [Fraction], parts: [Polynomial]) -> Polynomial {
-  var terms = List<Term>()
-  for at, weight in Point.of(weights).numerators { terms.extend(parts[at].scaled(weight).terms) }
-  Polynomial.of(terms).primitive()
+// Returns the primitive multiple of a * first + b * second.
+pub fn combine(a: Fraction, first: Polynomial, b: Fraction, second: Polynomial) -> Polynomial {
+  first.scaled(a.numerator.mul(b.denominator))
+    .add(second.scaled(b.numerator.mul(a.denominator)))
+    .primitive()
 }

@@ -20,10 +20,8 @@ test "a polynomial minus itself is zero" (terms: List<(i8, Bool, Bool)>) {
 
 test "a/2 - 3b/4 is a multiple of 2a - 3b, whatever its sign" {
   sign = each(1, -1)
-  mixed = combine(
-    [Fraction(sign, 2), Fraction(-3 * sign, 4)],
-    [Polynomial.variable(0), Polynomial.variable(1)],
-  )
+  (a, b) = (Polynomial.variable(0), Polynomial.variable(1))
+  mixed = combine(Fraction(sign, 2), a, Fraction(-3 * sign, 4), b)
   expect mixed.terms == [term(-3, [0, 1]), term(2, [1])]
   expect mixed.coefficient(Monomial.variable(1)) == Integer.from_int(-3)
   expect mixed.coefficient(Monomial.one()).is_zero()

@@ -22,7 +22,7 @@ pub fn solve(columns: [Column], target: [Integer]) -> List<Weight>? {
   var weights = List<Weight>()
   for row in tableau.rows {
     if row.column is some(column) and not row.value.is_zero() {
-      amount = Fraction { numerator: row.value, denominator: tableau.determinant }
+      amount = Fraction { numerator: row.value, denominator: copy tableau.determinant }
       weights.push(Weight { column, amount: amount.reduced() })
     }
   }

@@ -1,8 +1,11 @@
 // Runs the searches, and gives an answer only once it has passed its check.
+import ./candidates { Round }
 import ./check
 import ./expression { Expression, Point }
+import ./family
 import ./grid
 import ./inequality { Inequality }
+import ./mix
 import ./problem { Problem }
 
 pub type Verdict = proved(Expression) | refuted(Point) | undecided
@@ -35,5 +38,16 @@ pub fn decide(inequality: Inequality) -> Verdict {
 fn propose(problem: Problem) -> Verdict {
   findings = grid.search(problem)
   if findings.counterexample is some(point) { return :refuted(point) }
-  :undecided
+  if find_proof(problem, findings.zeros) is some(found) { :proved(found) } else { :undecided }
+}
+
+// Tries simple squares first, since they make the proofs that are easiest to read.
+fn find_proof(problem: Problem, zeros: [Point]) -> Expression? {
+  families = (try family.families(problem)).map(each => each.vanishing_at(zeros))
+  for round in Round.all {
+    squares = families.flat_map(each => candidates.simple(each, round))
+    if mix.find(problem, squares) is some(found) { return found }
+  }
+
+  none
 }

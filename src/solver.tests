@@ -1,0 +1,21 @@
+import ./notation
+import ./samples { asked }
+
+fn proof_of(text: Str, nonnegative: Str) -> Text {
+  inequality = asked(text, nonnegative)
+  match decide(inequality) {
+    :proved(found) => notation.write(found, inequality.names)
+    :refuted(_) => "false"
+    :undecided => "undecided"
+  }
+}
+
+test proof_of {
+  "a^2 + b^2 >= 2ab", ""                      => "(a - b)^2"
+  "(a + b)^2 >= a^2 + b^2", "ab"              => "2*a*b"
+  "(a + b)^2 >= a^2 + b^2", "a"               => "false"
+  "x^3 + 2 >= 3x", "x"                        => "2*(x - 1)^2 + x*(x - 1)^2"
+  "(a + 1)^2 >= a^2 + 2a + 1", ""             => "0"
+  "1/2 >= 1/3", ""                            => "1/6"
+  "(a^2 + b^2)(c^2 + d^2) >= (ac + bd)^2", "" => "(a*d - b*c)^2"
+}
