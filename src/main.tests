@@ -20,8 +20,8 @@ test "a proof is an identity, with a line for each square" with scenarios {
     for all a, b >= 0
 
     (a^3 + b^3)/2 - a*b*(a + b)/2
-      = 1/2*b*(a - b)^2
-      + 1/2*a*(a - b)^2
+      = 1/2*a*(a - b)^2
+      + 1/2*b*(a - b)^2
     """)
 }
 

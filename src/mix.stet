@@ -1,19 +1,18 @@
 // Weights candidate squares so that they add up to the target.
-import big { Integer }
 import ./candidates { Square }
+import ./equations { Equations }
 import ./expansion
 import ./expression { Expression }
 import ./fraction { Fraction }
-import ./monomial { Monomial }
 import ./polynomial { Polynomial }
 import ./problem { Problem }
-import ./simplex { Column, Entry }
+import ./simplex { Column }
+import ./symmetry { Symmetry }
 
-data Part { weight: Fraction, square: Square }
-
-// Returns a positive mix of some of the squares that equals the difference, if there's one.
-pub fn find(problem: Problem, squares: [Square]) -> Expression? {
-  var equations = Equations {}, choices = Map<Column, Square>()
+// Returns a positive mix of some of the squares and their images that equals the difference, if
+// there's one.
+pub fn find(problem: Problem, symmetry: Symmetry, squares: [Square]) -> Expression? {
+  var equations = Equations(symmetry), choices = Map<Column, Square>()
   wanted = equations.column(problem.target)
   for square in squares.sorted_by(square => complexity(square)) {
     _ = choices.get_or_insert(equations.column(square.expanded()), square)
@@ -21,44 +20,36 @@ pub fn find(problem: Problem, squares: [Square]) -> Expression? {
 
   weights = try simplex.solve(choices.keys(), equations.dense(wanted))
   offered = choices.values()
-  scale = Fraction { numerator: fraction.one(), denominator: problem.divisor }
-  written(weights.map(weight => Part {
-    weight: weight.amount.mul(scale),
-    square: offered[weight.column],
+  expression.sum_of(weights.flat_map(weight => {
+    // A square's images all have the same column, so they can share its weight equally.
+    images = symmetry.square_images(offered[weight.column])
+    share = Fraction {
+      numerator: fraction.one(),
+      denominator: problem.divisor.mul_int(images.size),
+    }
+
+    in_dictionary_order(images).map(image => written(weight.amount.mul(share).reduced(), image))
   }))
+}
+
+fn in_dictionary_order(squares: [Square]) -> List<Square> {
+  squares
+    .sorted_by(
+      square => (square.multiplier, square.base.terms.map(term => term.monomial).reversed())
+    )
+    .reversed()
 }
 
 fn complexity(square: Square) -> Int {
   square.base.terms.sum(term => term.coefficient.magnitude.bit_length())
 }
 
-// There's an equation for each monomial, which says that its coefficients match.
-type Equations { rows: Map<Monomial, Size> = Map() }
-
-fn Equations.column(edit self, polynomial: Polynomial) -> Column {
-  var column = List<Entry>()
-  for term in polynomial.terms {
-    next = @rows.size
-    column.push(Entry { row: @rows.get_or_insert(term.monomial, next), value: term.coefficient })
+fn written(weight: Fraction, square: Square) -> Expression {
+  var factors = expansion.powers_in(square.multiplier)
+  if square.base != Polynomial.constant(fraction.one()) {
+    factors.push(:power(expansion.to_expression(square.base), 2))
   }
 
-  column
-}
-
-fn Equations.dense(self, column: Column) -> List<Integer> {
-  var values = List.filled(@rows.size, Integer.from_int(0))
-  for entry in column { values[entry.row] = entry.value }
-  values
-}
-
-fn written(parts: [Part]) -> Expression {
-  expression.sum_of(parts.map(part => {
-    var factors = expansion.powers_in(part.square.multiplier)
-    if part.square.base != Polynomial.constant(fraction.one()) {
-      factors.push(:power(expansion.to_expression(part.square.base), 2))
-    }
-
-    if part.weight.compare(Fraction(1)) != 0 { factors.insert(0, :number(part.weight.reduced())) }
-    expression.product_of(factors)
-  }))
+  if weight != Fraction(1) { factors.insert(0, :number(weight)) }
+  expression.product_of(factors)
 }

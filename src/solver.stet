@@ -7,6 +7,7 @@ import ./grid
 import ./inequality { Inequality }
 import ./mix
 import ./problem { Problem }
+import ./symmetry { Symmetry }
 
 pub type Verdict = proved(Expression) | refuted(Point) | undecided
 
@@ -43,10 +44,13 @@ fn propose(problem: Problem) -> Verdict {
 
 // Tries simple squares first, since they make the proofs that are easiest to read.
 fn find_proof(problem: Problem, zeros: [Point]) -> Expression? {
-  families = (try family.families(problem)).map(each => each.vanishing_at(zeros))
+  symmetry = Symmetry.of(problem)
+  families = (try family.families(problem))
+    .filter(each => symmetry.is_representative(each.multiplier))
+    .map(each => each.vanishing_at(zeros))
   for round in Round.all {
     squares = families.flat_map(each => candidates.simple(each, round))
-    if mix.find(problem, squares) is some(found) { return found }
+    if mix.find(problem, symmetry, squares) is some(found) { return found }
   }
 
   none

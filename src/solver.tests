@@ -19,3 +19,9 @@ test proof_of {
   "1/2 >= 1/3", ""                            => "1/6"
   "(a^2 + b^2)(c^2 + d^2) >= (ac + bd)^2", "" => "(a*d - b*c)^2"
 }
+
+test "a symmetric inequality gets a symmetric proof" {
+  expect proof_of("a^3 + b^3 + c^3 >= a^2b + b^2c + c^2a", "abc")
+    == "1/3*a*(a - c)^2 + 1/3*b*(a - b)^2 + 1/3*c*(b - c)^2"
+      + " + 2/3*a*(a - b)^2 + 2/3*b*(b - c)^2 + 2/3*c*(a - c)^2"
+}

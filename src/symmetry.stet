@@ -1,0 +1,102 @@
+// Finds the ways to swap variables that leave a problem as it was. A proof can then use each square
+// with all of its images, at one weight, which makes far fewer equations and a more regular proof.
+import ./candidates { Square }
+import ./monomial { Monomial }
+import ./polynomial { Polynomial, Term }
+import ./problem { Problem }
+
+// With more variables than this, only swaps of two and a rotation of them all are tried.
+const max_variables_permuted = 7
+
+// Variable i takes the exponent that variable sources[i] had.
+data Renaming { sources: List<Size> }
+
+fn Renaming.of_monomial(self, monomial: Monomial) -> Monomial {
+  Monomial.of(@sources.map(source => monomial.exponent(source)))
+}
+
+fn Renaming.of_square(self, square: Square) -> Square {
+  terms = square.base.terms.map(term => Term { ..term, monomial: @of_monomial(term.monomial) })
+  Square { multiplier: @of_monomial(square.multiplier), base: Polynomial.of(terms).primitive() }
+}
+
+fn Renaming.preserves(self, problem: Problem) -> Bool {
+  @sources.map(source => problem.is_nonnegative[source]) == problem.is_nonnegative
+    and problem.target.terms.all(term => {
+      problem.target.coefficient(@of_monomial(term.monomial)) == term.coefficient
+    })
+}
+
+// Every symmetry is a sequence of the generators.
+pub type Symmetry { generators: List<Renaming> = [] }
+
+pub fn Symmetry.of(problem: Problem) -> Symmetry {
+  // It's enough to keep one renaming for each way that the first variable to move can move.
+  var generators = Map<(Size, Size), Renaming>()
+  for renaming in renamings(problem.variable_count()) {
+    first = renaming.first_move() else continue
+    if not generators.has(first) and renaming.preserves(problem) { generators[first] = renaming }
+  }
+
+  Symmetry { generators: generators.values() }
+}
+
+fn Renaming.first_move(self) -> (Size, Size)? {
+  for variable, source in @sources {
+    if source != variable { return (variable, source) }
+  }
+
+  none
+}
+
+fn renamings(count: Size) -> List<Renaming> {
+  if count <= max_variables_permuted { return all_renamings(count) }
+  var found = List<Renaming>()
+  for second in 0..count {
+    for first in 0..second {
+      var sources = List<Size>.filled_by(count, variable => variable)
+      sources.swap(first, second)
+      found.push(Renaming { sources })
+    }
+  }
+
+  found.push(Renaming { sources: List.filled_by(count, variable => (variable + 1) % count) })
+  found
+}
+
+fn all_renamings(count: Size) -> List<Renaming> {
+  if count == 0 { return [Renaming { sources: [] }] }
+  all_renamings(count - 1).flat_map(shorter => List.filled_by(count, at => {
+    var sources = shorter.sources
+    sources.insert(at, count - 1)
+    Renaming { sources }
+  }))
+}
+
+// Returns each image of the monomial once, including itself.
+pub fn Symmetry.monomial_images(self, monomial: Monomial) -> List<Monomial> {
+  @images(monomial, (renaming, image) => renaming.of_monomial(image))
+}
+
+pub fn Symmetry.square_images(self, square: Square) -> List<Square> {
+  @images(square, (renaming, image) => renaming.of_square(image))
+}
+
+fn Symmetry.images<T: Key + Copy + Owned>(self, start: T, rename: fn(Renaming, T) -> T) -> List<T> {
+  var seen = Set.of([start]), waiting: List<T> = [start]
+  while waiting.pop() is some(image) {
+    for generator in @generators {
+      next = rename(generator, image)
+      if seen.has(next) { continue }
+      seen.add(next)
+      waiting.push(next)
+    }
+  }
+
+  seen.keys()
+}
+
+// Is this the one that stands for all of its images?
+pub fn Symmetry.is_representative(self, monomial: Monomial) -> Bool {
+  @monomial_images(monomial).all(image => image <= monomial)
+}
