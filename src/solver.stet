@@ -4,6 +4,7 @@ import ./check
 import ./expression { Expression, Point }
 import ./family
 import ./grid
+import ./guide
 import ./inequality { Inequality }
 import ./mix
 import ./problem { Problem }
@@ -53,5 +54,5 @@ fn find_proof(problem: Problem, zeros: [Point]) -> Expression? {
     if mix.find(problem, symmetry, squares) is some(found) { return found }
   }
 
-  none
+  guide.find_proof(problem, symmetry, families)
 }

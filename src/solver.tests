@@ -25,3 +25,17 @@ test "a symmetric inequality gets a symmetric proof" {
     == "1/3*a*(a - c)^2 + 1/3*b*(a - b)^2 + 1/3*c*(b - c)^2"
       + " + 2/3*a*(a - b)^2 + 2/3*b*(b - c)^2 + 2/3*c*(a - c)^2"
 }
+
+test "Vasc's inequality, whose sides are equal at irrational points, gets its known proof" {
+  expect proof_of("(a^2 + b^2 + c^2)^2 >= 3(a^3b + b^3c + c^3a)", "")
+    == "1/2*(a^2 - a*b - a*c - b^2 + 2*b*c)^2 + 1/2*(a^2 - 2*a*b + a*c + b*c - c^2)^2"
+      + " + 1/2*(a*b - 2*a*c - b^2 + b*c + c^2)^2"
+}
+
+fn is_proved(text: Str) -> Bool { decide(asked(text)) is :proved(_) }
+
+test is_proved {
+  "(a + b)^4 + (b + c)^4 + (c + a)^4 >= 4/7 (a^4 + b^4 + c^4)" => true
+  "x^4 + 1000000 >= 100x^2 + 3000x"                            => true
+  "(x^2 + 3xy - 2z + y^2z - 1)^2 + (xyz - 3x + 2y^2 + z)^2 + (x^3 - y + 2z^2 - xz)^2 >= 0" => true
+}
