@@ -1,4 +1,5 @@
 // Turns floats into simple fractions.
+import big { Integer }
 import ./fraction { Fraction }
 
 // Returns the first convergent of x's continued fraction that `is_enough` accepts, given its
@@ -18,9 +19,16 @@ pub fn first_convergent(x: F64, is_enough: fn(F64, F64) -> Bool) -> Fraction? {
   }
 }
 
-// Returns a simple fraction that's within `tolerance` of x.
-pub fn near(x: F64, tolerance: F64) -> Fraction? {
-  first_convergent(x, (_, error) => error <= tolerance)
+// Returns a simple fraction whose distance from x is at most this share of x's size.
+pub fn near(x: F64, share: F64) -> Fraction? {
+  if x.abs() * share >= 1.0 {
+    zeros = try (x.abs() * share).log10().to_int()
+    leading = try Integer.from_float((x / F64(10).powi(zeros)).round())
+    return Fraction.whole(leading.mul(Integer.from_int(10).pow(zeros)))
+  }
+
+  if 0.0 < x.abs() < share and share < 1.0 { return (try near(1.0 / x, share)).reciprocal() }
+  first_convergent(x, (_, error) => error <= x.abs() * share)
 }
 
 // Returns the fraction that x seems to be: one that's so near that a number picked at random would

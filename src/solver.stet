@@ -1,6 +1,7 @@
 // Runs the searches, and gives an answer only once it has passed its check.
 import ./candidates { Round }
 import ./check
+import ./descent
 import ./expression { Expression, Point }
 import ./family
 import ./grid
@@ -40,6 +41,7 @@ pub fn decide(inequality: Inequality) -> Verdict {
 fn propose(problem: Problem) -> Verdict {
   findings = grid.search(problem)
   if findings.counterexample is some(point) { return :refuted(point) }
+  if descent.search(problem) is some(point) { return :refuted(point) }
   if find_proof(problem, findings.zeros) is some(found) { :proved(found) } else { :undecided }
 }
 

@@ -1,0 +1,95 @@
+// Looks between and beyond the grid's fractions for a counterexample, by walking downhill in
+// floating point and rounding the point that it reaches.
+import random { Rng }
+import ./estimate { Estimator }
+import ./expansion
+import ./expression { Expression, Point }
+import ./fraction { Fraction }
+import ./problem { Problem }
+import ./rounding
+
+const max_walks = 60
+const steps_per_walk = 3000
+const max_terms_estimated = 20_000_000
+
+// How far the walks start from 1, as the spread of the logarithms of their coordinates.
+const spreads: List<F64> = [1.0, 1.0, 3.0, 10.0, 30.0]
+
+pub fn search(problem: Problem) -> Point? {
+  estimator = Estimator(problem.target)
+  target = expansion.to_expression(problem.target)
+  affordable = max_terms_estimated / steps_per_walk / (problem.target.terms.size + 1)
+  var rng = random.new(1)
+  for walk in 0..min(max_walks, affordable + 1) {
+    spread = spreads[walk % spreads.size]
+    signs = problem.is_nonnegative.map(is_nonnegative => if is_nonnegative or rng.chance(0.5) {
+      1.0
+    } else {
+      -1.0
+    })
+
+    lowest = walk_down(estimator, signs.map(sign => sign * (spread * rng.normal()).exp()), edit rng)
+    if estimator.relative_value(lowest) > estimate.noise { continue }
+    if simplest_failure(target, rescaled(problem, lowest)) is some(point) { return point }
+  }
+
+  none
+}
+
+// Each step multiplies the coordinates by positive numbers, so they keep their signs. Recent steps
+// that went downhill are carried on, which follows a narrow valley.
+fn walk_down(estimator: Estimator, take point: List<F64>, edit rng: Rng) -> List<F64> {
+  var value = estimator.relative_value(point), stride = 1.0, drift = List.filled(point.size, 0.0)
+  for _ in 0..steps_per_walk {
+    carried = rng.normal()
+    step = drift.map(along => stride * (rng.normal() + carried * along))
+    next = List.filled_by(point.size, at => point[at] * step[at].exp())
+    next_value = estimator.relative_value(next)
+    if next_value < value {
+      for at in 0..drift.size { drift[at] = 0.9 * drift[at] + 0.3 * step[at] / stride }
+      (point, value, stride) = (next, next_value, min(stride * 1.5, 1.0))
+    } else {
+      stride *= 0.9
+    }
+
+    if stride < 1e-12 or value < -0.1 { break }
+  }
+
+  point
+}
+
+// If every term has the same degree, only the ratios of the coordinates matter.
+fn rescaled(problem: Problem, point: [F64]) -> List<F64> {
+  degrees = Set.of(problem.target.terms.map(term => term.monomial.degree()))
+  scale = if degrees.size == 1 { largest_size(point) } else { 1.0 }
+  point.map(x => x / scale)
+}
+
+fn largest_size(point: [F64]) -> F64 {
+  var largest = 0.0
+  for x in point { largest = max(largest, x.abs()) }
+  largest
+}
+
+// Rounds more and more finely, until the point breaks the inequality. A walk can't reach 0, so this
+// also tries 0 for the coordinates that are far smaller than the largest.
+fn simplest_failure(target: Expression, point: [F64]) -> Point? {
+  var share = 1.0
+  while share > 1e-14 {
+    for negligible in [share * largest_size(point), 0.0] {
+      var coordinates = List<Fraction>()
+      for x in point {
+        coordinates.push(
+          if x.abs() < negligible { Fraction(0) } else { try rounding.near(x, share) }
+        )
+      }
+
+      rounded = Point.of(coordinates)
+      if target.evaluate(rounded).sign() < 0 { return rounded }
+    }
+
+    share /= 2.0
+  }
+
+  none
+}
