@@ -23,8 +23,7 @@ pub fn families(problem: Problem) -> List<Family>? {
   if not Bounds.of(problem).list(edit exponents, edit squares) { return none }
   var bases = Map<Monomial, List<Polynomial>>()
   for square in without_outliers(squares, present) {
-    multiplier = Monomial.of(square.exponents.map(exponent => exponent % 2))
-    root = Monomial.of(square.exponents.map(exponent => exponent / 2))
+    (multiplier, root) = square.split_square()
     bases.get_or_insert(multiplier, []).push(Polynomial.single(fraction.one(), root))
   }
 

@@ -58,6 +58,11 @@ pub fn Monomial.exponent(self, variable: Size) -> Exponent {
 
 pub fn Monomial.degree(self) -> Int { @exponents.sum() }
 
+// Returns the multiplier and the root that make this multiplier * root^2, with the largest root.
+pub fn Monomial.split_square(self) -> (Monomial, Monomial) {
+  (Monomial.of(@exponents.map(each => each % 2)), Monomial.of(@exponents.map(each => each / 2)))
+}
+
 pub fn Monomial.mul(self, other: Monomial) -> Monomial {
   claim if succeeds {
     every values: Values {

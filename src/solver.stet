@@ -1,6 +1,7 @@
 // Runs the searches, and gives an answer only once it has passed its check.
 import ./candidates { Round }
 import ./check
+import ./completion
 import ./descent
 import ./expression { Expression, Point }
 import ./family
@@ -48,7 +49,8 @@ fn propose(problem: Problem) -> Verdict {
 // Tries simple squares first, since they make the proofs that are easiest to read.
 fn find_proof(problem: Problem, zeros: [Point]) -> Expression? {
   symmetry = Symmetry.of(problem)
-  families = (try family.families(problem))
+  all_families = try family.families(problem)
+  families = all_families
     .filter(each => symmetry.is_representative(each.multiplier))
     .map(each => each.vanishing_at(zeros))
   for round in Round.all {
@@ -56,5 +58,6 @@ fn find_proof(problem: Problem, zeros: [Point]) -> Expression? {
     if mix.find(problem, symmetry, squares) is some(found) { return found }
   }
 
-  guide.find_proof(problem, symmetry, families)
+  mix.find(problem, symmetry, completion.squares(problem.target, all_families))
+    else guide.find_proof(problem, symmetry, families)
 }

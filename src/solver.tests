@@ -39,3 +39,9 @@ test is_proved {
   "x^4 + 1000000 >= 100x^2 + 3000x"                            => true
   "(x^2 + 3xy - 2z + y^2z - 1)^2 + (xyz - 3x + 2y^2 + z)^2 + (x^3 - y + 2z^2 - xz)^2 >= 0" => true
 }
+
+test "completing the square copes with large coefficients" {
+  expect proof_of("(1234a - 4321b)^2 + (17b - c + 5)^2 >= 0", "")
+    == "(17*b - c + 5)^2 + (1234*a - 4321*b)^2"
+  expect proof_of("a(a^3 - 10^20 a + 2)^2 >= 0", "a") == "a*(a^3 - 100000000000000000000*a + 2)^2"
+}
