@@ -1,4 +1,5 @@
 // Weights candidate squares so that they add up to the target.
+import big { Integer }
 import ./candidates { Square }
 import ./equations { Equations }
 import ./expansion
@@ -9,27 +10,93 @@ import ./problem { Problem }
 import ./simplex { Column }
 import ./symmetry { Symmetry }
 
+// Beyond these, a shorter proof isn't worth the time that it would take to find.
+const max_equations_retried = 40
+const max_retries = 20
+const max_terms_thinned = 150
+
+// A square and its images, each at this weight.
+data Group { column: Size, weight: Fraction, images: List<Square> }
+
 // Returns a positive mix of some of the squares and their images that equals the difference, if
 // there's one.
 pub fn find(problem: Problem, symmetry: Symmetry, squares: [Square]) -> Expression? {
+  var system = System(problem, symmetry, squares)
+  var groups = try system.solve()
+  if system.wanted.size <= max_equations_retried { groups = system.shortened(groups) }
+
+  // A symmetric mix is easier to follow, unless it's much longer than it has to be.
+  used = groups.flat_map(group => group.images)
+  if used.size <= max_terms_thinned {
+    thinned =
+      System(problem, Symmetry.trivial(), used).solve() else panic("the symmetric mix solves it")
+    if length(thinned) * 2 < length(groups) { groups = thinned }
+  }
+
+  expression.sum_of(groups.flat_map(group => {
+    in_dictionary_order(group.images).map(image => written(group.weight, image))
+  }))
+}
+
+// There's a column for each square.
+type System {
+  symmetry: Symmetry,
+  divisor: Integer,
+  squares: List<Square>,
+  columns: List<Column>,
+  wanted: List<Integer>,
+}
+
+fn System.new(problem: Problem, symmetry: Symmetry, squares: [Square]) -> System {
   var equations = Equations(symmetry), choices = Map<Column, Square>()
   wanted = equations.column(problem.target)
   for square in squares.sorted_by(square => complexity(square)) {
     _ = choices.get_or_insert(equations.column(square.expanded()), square)
   }
 
-  weights = try simplex.solve(choices.keys(), equations.dense(wanted))
-  offered = choices.values()
-  expression.sum_of(weights.flat_map(weight => {
-    // A square's images all have the same column, so they can share its weight equally.
-    images = symmetry.square_images(offered[weight.column])
-    share = Fraction {
-      numerator: fraction.one(),
-      denominator: problem.divisor.mul_int(images.size),
-    }
+  System {
+    symmetry,
+    divisor: problem.divisor,
+    squares: choices.values(),
+    columns: choices.keys(),
+    wanted: equations.dense(wanted),
+  }
+}
 
-    in_dictionary_order(images).map(image => written(weight.amount.mul(share).reduced(), image))
-  }))
+fn System.solve(self) -> List<Group>? {
+  (try simplex.solve(@columns, @wanted)).map(weight => {
+    // A square's images all have the same column, so they can share its weight equally.
+    images = @symmetry.square_images(@squares[weight.column])
+    share = Fraction { numerator: fraction.one(), denominator: @divisor.mul_int(images.size) }
+    Group { weight: weight.amount.mul(share).reduced(), column: weight.column, images }
+  })
+}
+
+// Tries to do without the longest groups, one at a time. An empty column is never chosen.
+fn System.shortened(edit self, take best: List<Group>) -> List<Group> {
+  var current = copy best, needed = Set<Size>()
+  for _ in 0..max_retries {
+    longest = current.filter(group => not needed.has(group.column)).max_by(group => group.length())
+      else break
+    at = longest.column
+    removed = replace(edit @columns[at], [])
+    if @solve() is some(other) {
+      if length(other) < length(best) { best = copy other }
+      current = other
+    } else {
+      @columns[at] = removed
+      needed.add(at)
+    }
+  }
+
+  best
+}
+
+// About how many characters it takes to write.
+fn length(groups: [Group]) -> Int { groups.sum(group => group.length()) }
+
+fn Group.length(self) -> Int {
+  @images.size * ("{@weight}".size + 4 + 3 * complexity(@images[0]))
 }
 
 fn in_dictionary_order(squares: [Square]) -> List<Square> {

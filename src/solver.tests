@@ -45,3 +45,8 @@ test "completing the square copes with large coefficients" {
     == "(17*b - c + 5)^2 + (1234*a - 4321*b)^2"
   expect proof_of("a(a^3 - 10^20 a + 2)^2 >= 0", "a") == "a*(a^3 - 100000000000000000000*a + 2)^2"
 }
+
+test "a long proof is shortened" {
+  expect proof_of("a^4 + b^4 + c^4 + d^4 >= 4abcd", "").count("(") == 3
+  expect proof_of("x^8 - x^5 + x^2 - x + 1 >= 0", "").count("(") <= 4
+}

@@ -30,6 +30,8 @@ fn Renaming.preserves(self, problem: Problem) -> Bool {
 // Every symmetry is a sequence of the generators.
 pub type Symmetry { generators: List<Renaming> = [] }
 
+pub fn Symmetry.trivial() -> Symmetry { Symmetry {} }
+
 pub fn Symmetry.of(problem: Problem) -> Symmetry {
   // It's enough to keep one renaming for each way that the first variable to move can move.
   var generators = Map<(Size, Size), Renaming>()
