@@ -1,23 +1,30 @@
-// polyproof INEQUALITY [--nonneg NAMES]
+// polyproof INEQUALITY [--nonneg NAMES] [--time DURATION]
 import cli
 import io
 import scan
 import system
+import tasks
 import ./inequality { Inequality }
 import ./monomial { DegreeTooLarge }
 import ./parser
 import ./report { Report }
+
+const max_memory_bytes = 4 << 30
 
 // Proves a polynomial inequality, such as "a^2 + b^2 >= 2ab", or finds numbers that break it.
 // Exits with 0 if it's proved, 1 if it's false, 2 if it can't be read and 3 if it's undecided.
 data Options {
   inequality: cli.AnyText,  // two polynomials, with >= or <= between them
   nonneg: List<Text>,       // the variables that are at least 0, as in a,b,c, or all
+  time: TimeLimit = 1m,     // how long to search, as in 10s or 5m
 }
+
+type TimeLimit = Duration where it >= 100ms, "has to be at least 100ms"
 
 Options is cli.Cli { inequality as "INEQUALITY", nonneg as "--nonneg NAMES" }
 
 type Refusal { message: Text }
+type Exhausted = time | memory
 
 fn read_inequality(options: Options) -> Inequality {
   var inequality = parser.parse(options.inequality.text()) catch e {
@@ -49,10 +56,29 @@ fn variables(name: Str, inequality: Inequality) -> List<Size> {
   [variable]
 }
 
+// A short input can ask for any amount of work, as (a + b + c)^100000 does.
+fn limited<R: Copy + Owned, E: Copy>(time: Duration, work: concurrent fn() -> R fails E) -> R {
+  limits = tasks.Limits { cpu: :total(time), memory: max_memory_bytes }
+  tasks.isolated(limits: limits, work) catch tasks.StopReport(stop) {
+    match stop.reason {
+      :cpu => fail Exhausted.time
+      :memory => fail Exhausted.memory
+      :panic | :canceled | :shutdown => panic("the work stopped unexpectedly")
+    }
+  }
+}
+
 fn run(options: Options) -> Report {
-  inequality = read_inequality(options)
-  report.answer(inequality) catch DegreeTooLarge {} {
-    report.undecided(inequality, "The degree is too large to multiply out.")
+  inequality = limited(options.time, () => read_inequality(options)) catch Exhausted(_) {
+    fail Refusal { message: "a number in the inequality is too large to work out" }
+  }
+
+  limited(options.time, () => report.answer(inequality)) catch e {
+    report.undecided(inequality, match e {
+      Exhausted(:time) => "Ran out of time after {options.time}, which --time can extend."
+      Exhausted(:memory) => "Ran out of memory."
+      DegreeTooLarge(_) => "The degree is too large to multiply out."
+    })
   }
 }
 

@@ -27,5 +27,14 @@ expect_text err 'strict inequality'
 expect_exit 3 "$PROGRAM" 'x^4y^2 + x^2y^4 + 1 >= 3x^2y^2'
 expect_text out 'Found neither'
 
+expect_exit 3 "$PROGRAM" --time 1s '(a + b + c)^400 >= 3^999999999'
+expect_text out 'Ran out of time after 1s'
+
+expect_exit 2 "$PROGRAM" --time 1s 'x/3^999999999 >= 0'
+expect_text err 'too large to work out'
+
+expect_exit 2 "$PROGRAM" --time 0s 'x^2 >= 0'
+expect_text err 'at least 100ms'
+
 expect_exit 0 "$PROGRAM" --help
 expect_text out usage
