@@ -12,7 +12,6 @@ const max_coefficient_bits = 10_000
 pub fn squares(target: Polynomial, families: [Family]) -> List<Square> {
   var found = List<Square>(), rest = copy target
   while rest.terms.last() is some(leading) and not leading.coefficient.negative {
-    if leading.coefficient.magnitude.bit_length() > max_coefficient_bits { break }
     square = leading_square(rest, families) else break
     next = without(rest, square)
     found.push(square)
@@ -37,6 +36,7 @@ fn leading_square(target: Polynomial, families: [Family]) -> Square? {
     if lower >= root { continue }
     missing = rest.coefficient(multiplier.mul(root).mul(lower))
     if missing.is_zero() { continue }
+    if missing.magnitude.bit_length() > max_coefficient_bits { return none }
     scale = leading.coefficient.mul(highest(square.base).coefficient).mul_int(2)
     square.base =
       polynomial.combine(Fraction.whole(scale), square.base, Fraction.whole(missing), member)

@@ -50,6 +50,9 @@ fn propose(problem: Problem) -> Verdict {
 fn find_proof(problem: Problem, zeros: [Point]) -> Expression? {
   symmetry = Symmetry.of(problem)
   all_families = try family.families(problem)
+  completed = completion.squares(problem.target, all_families)
+  if completed.size == 1 and mix.find(problem, symmetry, completed) is some(found) { return found }
+
   families = all_families
     .filter(each => symmetry.is_representative(each.multiplier))
     .map(each => each.vanishing_at(zeros))
@@ -58,6 +61,5 @@ fn find_proof(problem: Problem, zeros: [Point]) -> Expression? {
     if mix.find(problem, symmetry, squares) is some(found) { return found }
   }
 
-  mix.find(problem, symmetry, completion.squares(problem.target, all_families))
-    else guide.find_proof(problem, symmetry, families)
+  mix.find(problem, symmetry, completed) else guide.find_proof(problem, symmetry, families)
 }

@@ -1,5 +1,5 @@
 import ./notation
-import ./samples { asked }
+import ./samples { Place, Shape, Small, SmallPositive, Variable, asked }
 
 fn proof_of(text: Str, nonnegative: Str) -> Text {
   inequality = asked(text, nonnegative)
@@ -49,4 +49,40 @@ test "completing the square copes with large coefficients" {
 test "a long proof is shortened" {
   expect proof_of("a^4 + b^4 + c^4 + d^4 >= 4abcd", "").count("(") == 3
   expect proof_of("x^8 - x^5 + x^2 - x + 1 >= 0", "").count("(") <= 4
+}
+
+test "a perfect square is seen at once, whatever its degree" {
+  expect proof_of("a^2000 + 1 >= 2a^1000", "") == "(a^1000 - 1)^2"
+  expect proof_of("(a + b)^4 >= 0", "") == "(a^2 + 2*a*b + b^2)^2"
+}
+
+test "a mix of simple squares is always proved" (
+  parts: [(SmallPositive, Variable, Small, Variable, Variable, Small); 3],
+) {
+  terms = parts.map(((weight, multiplier, p, x, y, q)) => {
+    names = samples.names
+    "{weight}/3 {names[multiplier]}({p}{names[x]} + {q}{names[y]})^2"
+  })
+
+  expect decide(asked("{terms.join(" + ")} >= 0", "abc")) is :proved(_)
+}
+
+// A search that proposed a wrong answer would fail its check, and panic.
+test "any inequality gets an answer that a sample point agrees with" (
+  left: Shape,
+  right: Shape,
+  nonnegative: List<Variable>,
+  place: Place,
+) {
+  inequality = Inequality {
+    names: samples.names,
+    left: left.expression(),
+    relation: :at_least,
+    right: right.expression(),
+    nonnegative: nonnegative.map(variable => Size(variable)),
+  }
+
+  if decide(inequality) is :proved(_) {
+    expect not check.accepts_counterexample(inequality, place.point())
+  }
 }
