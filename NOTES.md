@@ -12,3 +12,14 @@
 3. Every counterexample meets the conditions that I stated, and really breaks my inequality.
 4. Being unable to find a proof is never reported as my inequality being false.
 5. The answer is about the inequality that I typed. What can't be read as one is refused.
+
+## Other rules
+- `0^0` is 1, `-a^2` is `-(a^2)`, and `1/2a` is `(1/2)*a`. `a^2^3` and `a 2` are refused.
+- `**`, `≥`, `≤`, `−`, `·` and `×` are read too. Variables are ASCII letters, and case matters.
+- A function's name before a parenthesis, as in `sqrt(x)`, is refused rather than read as a product.
+- A name after `--nonneg` that isn't in the inequality is refused, since it's probably a slip.
+- An exponent over 1,000,000,000, or parentheses nested 500 deep, are refused.
+- A degree that grows past 1,000,000,000 as it's multiplied out leaves the inequality undecided. So
+  does running out of processor time or of 4 GiB of memory, and then the runtime also notes on
+  standard error where it stopped.
+- The same question gets the same answer every time, unless a limit on time or memory cuts it short.
