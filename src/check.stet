@@ -84,6 +84,7 @@ pub fn accepts_counterexample(inequality: Inequality, point: Point) -> Bool {
 
   difference = inequality.difference().evaluate(point)
   prove (difference.sign() >= 0) == inequality.holds_at(point)
-  inequality.nonnegative.all(variable => point.coordinate(variable).sign() >= 0)
-    and difference.sign() < 0
+  is_allowed = inequality.nonnegative.all(variable => point.coordinate(variable).sign() >= 0)
+  prove is_allowed == inequality.conditions_hold_at(point)
+  is_allowed and difference.sign() < 0
 }

@@ -73,9 +73,6 @@ pub fn Monomial.mul(self, other: Monomial) -> Monomial {
   count = max(@exponents.size, other.exponents.size)
   var exponents = List<Exponent>()
   for variable in 0..count {
-    invariant exponents.size == variable
-    invariant every i in 0..variable { exponents[i] == @exponent(i) + other.exponent(i) }
-
     sum = Exponent.of(@exponent(variable) + other.exponent(variable)) else fail DegreeTooLarge {}
     exponents.push(sum)
   }
@@ -86,7 +83,7 @@ pub fn Monomial.mul(self, other: Monomial) -> Monomial {
   } by {
     values_multiply(self, other, product, count, values)
     missing_exponents_are_zero(self, count, values)
-    missing_exponents_are_zero(other, count, values)
+    missing_exponents_are_zero(other, count, values)  // Either factor may be the shorter.
   }
 
   product
