@@ -1,5 +1,5 @@
 // The question that a coach asks, and what it means.
-import ./expression { Expression, Point }
+import ./expression { Expression, Point, Ratio }
 
 pub table Relation | symbol: Str {
   at_least         | ">="
@@ -28,8 +28,16 @@ pub spec fn Inequality.holds_at(self, point: Point) -> Bool {
 }
 
 // The side that's said to be larger, minus the other.
+pub spec fn Inequality.gap_at(self, point: Point) -> Ratio {
+  left = @left.value_at(point)
+  right = @right.value_at(point)
+  top = left.top * right.bottom - right.top * left.bottom
+  Ratio { top: if @relation == :at_least { top } else { -top }, bottom: left.bottom * right.bottom }
+}
+
 pub fn Inequality.difference(self) -> Expression {
   claim every point: Point { @holds_at(point) == (result.value_at(point).top >= 0) }
+  claim every point: Point { result.value_at(point) == @gap_at(point) }
 
   match @relation {
     :at_least => :sum(@left, :negated(@right))
