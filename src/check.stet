@@ -82,9 +82,6 @@ proof fn positive_mix_is_nonnegative(inequality: Inequality, mix: Expression, po
 pub fn accepts_counterexample(inequality: Inequality, point: Point) -> Bool {
   claim result == is_counterexample(inequality, point)
 
-  difference = inequality.difference().evaluate(point)
-  prove (difference.sign() >= 0) == inequality.holds_at(point)
-  is_allowed = inequality.nonnegative.all(variable => point.coordinate(variable).sign() >= 0)
-  prove is_allowed == inequality.conditions_hold_at(point)
-  is_allowed and difference.sign() < 0
+  not inequality.nonnegative.any(variable => point.coordinate(variable).is_negative())
+    and inequality.difference().evaluate(point).is_negative()
 }

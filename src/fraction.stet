@@ -39,6 +39,12 @@ pub fn Fraction.new(numerator: Int, denominator: Int = 1) -> Fraction {
 
 pub fn Fraction.sign(self) -> Int { @numerator.sign() }
 
+pub fn Fraction.is_negative(self) -> Bool {
+  claim result == (@numerator.value() < 0)
+
+  @numerator.compare(Integer.from_int(0)) < 0
+}
+
 pub fn Fraction.neg(self) -> Fraction {
   Fraction { numerator: @numerator.neg(), denominator: @denominator }
 }
