@@ -16,7 +16,9 @@
 ## Other rules
 - `0^0` is 1, `-a^2` is `-(a^2)`, and `1/2a` is `(1/2)*a`. `a^2^3` and `a 2` are refused.
 - `**`, `≥`, `≤`, `−`, `·` and `×` are read too. Variables are ASCII letters, and case matters.
-- A function's name before a parenthesis, as in `sqrt(x)`, is refused rather than read as a product.
+- A function's name (src/words.stet) is refused rather than read as a product, in any case and
+  wherever it stands: `sqrt(x)`, `Sqrt x`, `2sqrt2`. Only `ln` and `lg` at the end of a term are
+  products, as in `lm + mn + ln`.
 - A name after `--nonneg` that isn't in the inequality is refused, since it's probably a slip.
 - An exponent over 1,000,000,000, or parentheses nested 500 deep, are refused.
 - A degree that grows past 1,000,000,000 as it's multiplied out leaves the inequality undecided. So

@@ -73,6 +73,13 @@ test "what can't be read is refused" with scenarios {
   expect_refusal("a+>=b", "column 3: expected a number, a variable or (")
 }
 
+test "a function is refused, and isn't called false as a product of its letters" with scenarios {
+  expect_refusal(
+    "a^2+b^2>=sqrt2ab",
+    "column 10: sqrt isn't a polynomial. For a product, write * between its letters",
+  )
+}
+
 test "a condition on an unknown variable is refused" with scenarios {
   expect_refusal(
     "a>=b --nonneg a,c",

@@ -5,14 +5,9 @@ import system
 import ./expression { Exponent, Expression, Point }
 import ./fraction { Fraction }
 import ./inequality { Inequality, Relation }
+import ./words
 
 const digits = ascii_set("0123456789")
-
-// These would otherwise be read as products of variables, as in s*q*r*t*(x).
-const function_names: List<Text> = [
-  "sqrt", "cbrt", "abs", "min", "max", "sin", "cos", "tan", "exp", "log", "ln", "sum", "prod",
-  "cyc", "sym", "floor", "ceil",
-]
 
 // Fails with a scan.ParseError. No variable of the result is nonnegative yet.
 pub fn parse(text: Str) -> Inequality {
@@ -141,9 +136,8 @@ fn Parser.read_atom(edit self) -> Expression {
     return inner
   }
 
-  if function_names.first_where(name => @input.rest.starts_with(name)) is some(function)
-      and @input.rest[function.size..].trim_start().starts_with("(") {
-    fail @input.error("{function} isn't a polynomial. If you meant a product, write * before the (")
+  if words.function_at(@input.rest) is some(function) {
+    fail @input.error("{function} isn't a polynomial. For a product, write * between its letters")
   }
 
   name = eat_name(edit @input) else fail @input.error("expected a number, a variable or (")

@@ -49,7 +49,25 @@ test refusal {
   "a^0.5 >= 0"        => "3: expected a whole exponent from 0 to 1,000,000,000"
   "a^1000000001 >= 0" => "3: expected a whole exponent from 0 to 1,000,000,000"
   "1. >= 0"           => "3: expected a digit after the point"
-  "2sqrt (ab) >= 0"   => "2: sqrt isn't a polynomial. If you meant a product, write * before the ("
+  "2sqrt (ab) >= 0"   => "2: sqrt isn't a polynomial. For a product, write * between its letters"
+}
+
+test "a function is refused, whatever its case and whatever follows it" {
+  name = each("sqrt", "Sqrt", "SQRT", "abs", "max", "sin", "Log", "ln", "cyc")
+  argument = each("(x)", " (x)", " x", "x", "2 ab", " 2", "^2 x", "*x", "[x]")
+  before = each("", "2", "bc", "a^2 + ", "x1", "3/")
+  expect refusal("{before}{name}{argument} >= 0")
+    == "{before.size + 1}: {name} isn't a polynomial. For a product, write * between its letters"
+}
+
+test "a function is refused with no argument too" {
+  expect refusal(each("a^2b + cyc >= 0", "0 <= a + sym", "1 + x + sqrt -x >= 0"))
+    .contains("isn't a polynomial")
+}
+
+test "a product that's spelled like a function can still be asked" {
+  expect refusal(each("s*q*r*t >= 0", "a b s >= 0", "lm + ln + mn >= ln", "(ln)^2 - ln ≥ ln - 1"))
+    == "accepted"
 }
 
 test "deep nesting is refused" {
