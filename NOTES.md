@@ -5,6 +5,9 @@
   that a proof "expands exactly to the difference", so we take it that it may not. Some true
   inequalities, such as Schur's of degree 3 and Motzkin's, have no other proof, and stay undecided.
 - Are strict inequalities wanted? A mix of squares only shows `>=`, so `>` and `<` are refused.
+- Should letters side by side always be a product? We take it that they are, as in `8abc`, except for
+  a list of words. So `f(x)` and `erf x` are products, which only the answer's first line shows, and
+  the product `abs` has to be written `a*b*s`.
 
 ## Rules that must always hold
 1. Every proof expands exactly to the difference between the two sides.
@@ -19,6 +22,8 @@
 - A function's name (src/words.stet) is refused rather than read as a product, in any case and
   wherever it stands: `sqrt(x)`, `Sqrt x`, `2sqrt2`. Only `ln` and `lg` at the end of a term are
   products, as in `lm + mn + ln`.
+- So are `pi`, common Greek letters such as `alpha`, and words that begin a condition, such as `for`.
+- `1e-3` and `3e2` are refused, since they may be numbers or products. `3*e2` and `1e - 3` are read.
 - A name after `--nonneg` that isn't in the inequality is refused, since it's probably a slip.
 - An exponent over 1,000,000,000, or parentheses nested 500 deep, are refused.
 - A degree that grows past 1,000,000,000 as it's multiplied out leaves the inequality undecided. So

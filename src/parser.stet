@@ -136,8 +136,10 @@ fn Parser.read_atom(edit self) -> Expression {
     return inner
   }
 
-  if words.function_at(@input.rest) is some(function) {
-    fail @input.error("{function} isn't a polynomial. For a product, write * between its letters")
+  if words.word_at(@input.rest) is some(word) {
+    fail @input.error(
+      "{word.text} {word.kind.objection}. For a product, write * between its letters"
+    )
   }
 
   name = eat_name(edit @input) else fail @input.error("expected a number, a variable or (")
@@ -152,6 +154,12 @@ fn Parser.read_number(edit self) -> Fraction {
     if decimals.is_empty() { fail @input.error("expected a digit after the point") }
     written += decimals
     places = decimals.size
+  }
+
+  if words.is_power_of_ten_at(@input.rest) {
+    fail @input.error(
+      "for a power of ten, write 10^3 or 1/10^3. For a product, write * before the e"
+    )
   }
 
   numerator = Integer.parse_decimal(written, system.no_limit) else panic("it's all digits")

@@ -65,6 +65,18 @@ test "a function is refused with no argument too" {
     .contains("isn't a polynomial")
 }
 
+test "a constant, a Greek letter or a condition in words is refused" {
+  expect refusal("x^2 + Pi >= 0").starts_with("7: Pi isn't a variable, which is one letter")
+  expect refusal("alpha^2 >= 0").starts_with("1: alpha isn't a variable, which is one letter")
+  expect refusal("x^3 >= 0 for positive x").starts_with("10: for can't begin a condition")
+}
+
+test "scientific notation is refused, and a variable named e isn't" {
+  expect refusal("x^2 >= -{each("1e-3", "1e3", "1E+3", "2e10x")}")
+    == "10: for a power of ten, write 10^3 or 1/10^3. For a product, write * before the e"
+  expect refusal(each("2e - 3 >= 2e", "2e-f >= 2*e-3", "e1^2 >= 3 e2")) == "accepted"
+}
+
 test "a product that's spelled like a function can still be asked" {
   expect refusal(each("s*q*r*t >= 0", "a b s >= 0", "lm + ln + mn >= ln", "(ln)^2 - ln ≥ ln - 1"))
     == "accepted"
