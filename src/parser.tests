@@ -1,3 +1,5 @@
+import ./typing { Gap, Name, Sum, Values }
+
 // The value of a left side, where the variables are 2, 3 and 5 in alphabetical order.
 fn value(side: Str) -> Text {
   "{parse("{side} >= 0").left.evaluate(Point.of([Fraction(2), Fraction(3), Fraction(5)]))}"
@@ -27,6 +29,41 @@ test "both relations are read, and the names are sorted" {
   expect parse(each("y >= x", "y≥x")).relation == :at_least
   expect parse(each("y <= x", "y≤x")).relation == :at_most
   expect parse("x10 + b x2 >= B + b").names == ["B", "b", "x2", "x10"]
+}
+
+test "an inequality means what was typed, however it's spelled" (
+  left_side: Sum,
+  right_side: Sum,
+  values: Values,
+  gap: Gap,
+) {
+  (left, right) = (left_side.typed(values), right_side.typed(values))
+  (symbol, relation) =
+    each((">=", Relation.at_least), ("≥", :at_least), ("<=", :at_most), ("≤", :at_most))
+  tokens = left.tokens + [symbol] + right.tokens
+  inequality = parse(tokens.join(gap.text))
+
+  used = Name.all.filter(name => tokens.has(name.text))
+  point = Point.of(used.map(name => values.of(name)))
+  expect inequality.names == used.map(name => copy name.text)
+  expect inequality.left.evaluate(point).compare(left.value) == 0
+  expect inequality.right.evaluate(point).compare(right.value) == 0
+  expect inequality.relation == relation and inequality.nonnegative.is_empty()
+}
+
+// Nothing may be skipped in silence, such as the ! of x! or the bars of |x|.
+test "a character that means nothing here is refused, wherever it stands" (
+  side: Sum,
+  values: Values,
+  position: u16,
+  stray: Char,
+) {
+  var tokens = side.typed(values).tokens + [">=", "0"]
+  tokens.insert(Int(position) % (tokens.size + 1), "{stray}")
+  is_meaningful = stray is 'a'..='z' | 'A'..='Z' | '0'..='9'
+    or stray.is_space()
+    or "+-*/^().−·×".contains("{stray}")
+  expect is_meaningful or refusal(tokens.join("")) != "accepted"
 }
 
 fn refusal(text: Str) -> Text {
@@ -80,6 +117,12 @@ test "scientific notation is refused, and a variable named e isn't" {
 test "a product that's spelled like a function can still be asked" {
   expect refusal(each("s*q*r*t >= 0", "a b s >= 0", "lm + ln + mn >= ln", "(ln)^2 - ln ≥ ln - 1"))
     == "accepted"
+}
+
+test "notation that isn't read is refused" {
+  side =
+    each("|x|", "x!", "x²", "√x", "π", "x_1", "[x]", "1,000", "5%", "x^(1/2)", "x^y", "\\frac12")
+  expect refusal("{side} >= 0") != "accepted" and refusal("0 <= {side}") != "accepted"
 }
 
 test "deep nesting is refused" {
