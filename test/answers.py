@@ -35,7 +35,7 @@ def multiply(p, q):
 def expand(node, values={}):
     match node:
         case ast.Constant(number):
-            return add({(): Fraction(number)}, {})
+            return add({(): Fraction(str(number))}, {})
         case ast.Name(name):
             return add({(): values[name]} if values else {(name,): Fraction(1)}, {})
         case ast.UnaryOp(ast.USub(), inner):
@@ -68,12 +68,55 @@ def is_positive_term(node, nonnegative):
     return False
 
 
-def answer(question, nonnegative):
-    """Runs the program, checks what it prints, and returns its exit code."""
-    options = ["--nonneg", ",".join(nonnegative)] if nonnegative else []
-    run = subprocess.run([os.environ["PROGRAM"], *options, question], capture_output=True, text=True)
-    context = f"{question} {options}\n{run.stdout}{run.stderr}"
+def respelled(question, rng):
+    """Returns the question as a coach might type it, mostly with no * at all."""
+    spellings = {
+        "*": ["", "", " ", "·", " × "], "^": ["^", "**", " ^ "], "-": ["-", "−"],
+        ">=": [">=", "≥"], "<=": ["<=", "≤"], " ": ["", " "],
+    }
+    # A * before a digit has to stay.
+    return re.sub(r"\*(?!\d)|[<>]=|[-^ ]", lambda token: rng.choice(spellings[token[0]]), question)
+
+
+def nonneg_options(nonnegative, names, rng):
+    listed = rng.sample(list(nonnegative), len(nonnegative))
+    ways = [[",".join(listed)], [", ".join(listed)], listed] if listed else [[]]
+    if set(listed) == set(names):
+        ways.append(["all"])
+    return [word for value in rng.choice(ways) for word in ("--nonneg", value)]
+
+
+def names_in(question):
+    names = set(re.findall(r"[A-Za-z]\d*", question))
+    return sorted(names, key=lambda name: (name[0], int(name[1:] or -1)))
+
+
+def check_heading(lines, question, nonnegative, context):
+    """The first lines have to repeat each side, the relation and the conditions."""
+    left, relation, right = re.split("([<>]=)", question)
+    shown_left, shown_right = lines[0].split(": ")[1].split(f" {relation} ")
+    assert expand(parse(shown_left)) == expand(parse(left)), context
+    assert expand(parse(shown_right)) == expand(parse(right)), context
+    real = ", ".join(name for name in names_in(question) if name not in nonnegative)
+    limited = ", ".join(name for name in names_in(question) if name in nonnegative)
+    groups = [f"real {real}"] * bool(real) + [f"{limited} >= 0"] * bool(limited)
+    assert lines[1:] == [f"for all {' and all '.join(groups)}"] * bool(groups), context
+
+
+def answer(question, nonnegative, rng=None):
+    """Runs the program, checks what it prints, and returns its exit code.
+
+    With an rng, the question is typed another way, but still checked against what it means.
+    """
+    names = names_in(question)
+    if rng:
+        arguments = [respelled(question, rng), *nonneg_options(nonnegative, names, rng)]
+    else:
+        arguments = [*(["--nonneg", ",".join(nonnegative)] if nonnegative else []), question]
+    run = subprocess.run([os.environ["PROGRAM"], *arguments], capture_output=True, text=True)
+    context = f"{arguments}\n{run.stdout}{run.stderr}"
     assert run.returncode in (PROVED, FALSE, UNDECIDED), context
+    check_heading(run.stdout.split("\n\n")[0].splitlines(), question, nonnegative, context)
     left, relation, right = re.split("([<>]=)", question)
     larger, smaller = (left, right) if relation == ">=" else (right, left)
     difference = parse(f"({larger}) - ({smaller})")
@@ -88,11 +131,13 @@ def answer(question, nonnegative):
             total = add(total, expand(parse(line[4:])))
         assert total == expand(difference), context
     elif run.returncode == FALSE:
-        values = {name: Fraction(value) for name, value in re.findall(r"(\w+) = ([-\d/]+)", lines[0])}
+        point = lines.pop(0).removeprefix("At ").split(", ") if names else []
+        values = {name: Fraction(value) for name, value in (each.split(" = ") for each in point)}
+        assert list(values) == names, context
         assert heading == "False" and all(values[name] >= 0 for name in nonnegative), context
         assert expand(difference, values)[()] < 0, context
-        for side, line in zip([left, right], lines[1:], strict=True):
-            assert Fraction(line.split("=")[1]) == expand(parse(side), values).get((), 0), context
+        left_value, right_value = (expand(parse(side), values).get((), 0) for side in (left, right))
+        assert lines == [f"  left side  = {left_value}", f"  right side = {right_value}"], context
     else:
         assert heading == "Undecided", context
     return run.returncode
@@ -132,9 +177,34 @@ def random_polynomial(rng, degree, terms):
     )
 
 
+def random_expression(rng, depth):
+    """Returns an expression that's nested in any way, with parentheses that it may not need."""
+    if depth == 0:
+        return rng.choice(["a", "B", "x2", "x10", "0", "1", "3", "0.25", "1.5"])
+    form = rng.choice([
+        "{} + ({})", "{} - ({})", "-({}) + ({})", "({})*({})", "({})^2", "({})^0", "({})/3",
+        "({})/(-2)^3", "1/2*({})", "a*({})*B^2", "({})/0.4*x2", "{}",
+    ])
+    return form.format(random_expression(rng, depth - 1), random_expression(rng, depth - 1))
+
+
+def check_reading(rng):
+    """Asks small inequalities of every shape, and expects both kinds of answer."""
+    outcomes = Counter()
+    for _ in range(300):
+        sides = [random_expression(rng, rng.randint(0, 3)) for _ in range(2)]
+        question = rng.choice([" >= ", " <= "]).join(sides)
+        nonnegative = [name for name in names_in(question) if rng.random() < 0.6]
+        outcomes[answer(question, nonnegative, rng)] += 1
+    assert outcomes[PROVED] >= 30 and outcomes[FALSE] >= 30, outcomes
+
+
 def main():
+    typist = random.Random(2)
     for expected, nonnegative, question in KNOWN:
         assert answer(question, nonnegative) == expected, question
+        assert answer(question, nonnegative, typist) == expected, question
+    check_reading(typist)
 
     rng = random.Random(1)
     for _ in range(60):
