@@ -57,8 +57,10 @@ fn variables(name: Str, inequality: Inequality) -> List<Size> {
 }
 
 // A short input can ask for any amount of work, as (a + b + c)^100000 does.
-fn limited<R: Copy + Owned, E: Copy>(time: Duration, work: concurrent fn() -> R fails E) -> R {
-  limits = tasks.Limits { cpu: :total(time), memory: max_memory_bytes }
+fn limited<R: Copy + Owned, E: Copy>(
+  limits: tasks.Limits,
+  work: concurrent fn() -> R fails E,
+) -> R {
   tasks.isolated(limits: limits, work) catch tasks.StopReport(stop) {
     match stop.reason {
       :cpu => fail Exhausted.time
@@ -68,12 +70,13 @@ fn limited<R: Copy + Owned, E: Copy>(time: Duration, work: concurrent fn() -> R 
   }
 }
 
-fn run(options: Options) -> Report {
-  inequality = limited(options.time, () => read_inequality(options)) catch Exhausted(_) {
+fn run(options: Options, memory_bytes: Size) -> Report {
+  limits = tasks.Limits { cpu: :total(options.time), memory: memory_bytes }
+  inequality = limited(limits, () => read_inequality(options)) catch Exhausted(_) {
     fail Refusal { message: "a number in the inequality is too large to work out" }
   }
 
-  limited(options.time, () => report.answer(inequality)) catch e {
+  limited(limits, () => report.answer(inequality)) catch e {
     report.undecided(inequality, match e {
       Exhausted(:time) => "Ran out of time after {options.time}, which --time can extend."
       Exhausted(:memory) => "Ran out of memory."
@@ -87,7 +90,7 @@ fn main() -> u8 {
   claim succeeds
 
   options = cli.read<Options>("polyproof") catch e { return cli.report(e) }
-  answer = run(options) catch refusal {
+  answer = run(options, max_memory_bytes) catch refusal {
     return io.report(2, "polyproof: {system.unquoted_line(refusal.message)}")
   }
 

@@ -1,4 +1,5 @@
 // These tests run the real main on a simulated machine.
+import sim
 import server/scenarios { CommandResult, run_command }
 
 fn expect_answer(arguments: Str, exit_code: u8, text: Str) {
@@ -67,6 +68,19 @@ test "a degree that's too large leaves it undecided" with scenarios {
 
     The degree is too large to multiply out. It may be true, or it may be false.
     """)
+}
+
+test "running out of memory leaves it undecided, whether it's true or false" {
+  sim.allow_panics(1)
+  question = "(a + b + c + d + e + f)^64 {each(">=", "<=")} 0"
+  answer = run(cli.parse<Options>("polyproof", [question]), memory_bytes: 4 << 20)
+  expect answer.outcome.exit_code == 3
+  expect answer.text == """
+    Undecided: {question}
+    for all real a, b, c, d, e, f
+
+    Ran out of memory. It may be true, or it may be false.
+    """
 }
 
 test "what can't be read is refused" with scenarios {

@@ -33,6 +33,14 @@ expect_text out 'Ran out of time after 1s'
 expect_exit 2 "$PROGRAM" --time 1s 'x/3^999999999 >= 0'
 expect_text err 'too large to work out'
 
+# On a small machine, memory runs out before the program's own limit does.
+expect_exit 3 env STET_MEMORY=64M "$PROGRAM" '(a + b + c + d + e + f + g + h)^64 >= 0'
+expect_text out 'Undecided: (a + b + c + d + e + f + g + h)^64 >= 0'
+expect_text out 'Ran out of memory. It may be true, or it may be false.'
+
+expect_exit 2 env STET_MEMORY=64M "$PROGRAM" 'x/3^999999999 >= 0'
+expect_text err 'too large to work out'
+
 expect_exit 2 "$PROGRAM" --time 0s 'x^2 >= 0'
 expect_text err 'at least 100ms'
 
