@@ -103,13 +103,3 @@ pub fn product_of(factors: [Expression]) -> Expression {
     else => :product(product_of(factors[..half]), product_of(factors[half..]))
   }
 }
-
-// Returns the terms of a sum, from left to right. Anything else is its own only term.
-pub fn Expression.terms(self) -> List<Expression> {
-  if self is :sum(first, second) { first.terms() + second.terms() } else { [self] }
-}
-
-// Returns the factors of a product, in the same way.
-pub fn Expression.factors(self) -> List<Expression> {
-  if self is :product(first, second) { first.factors() + second.factors() } else { [self] }
-}

@@ -12,6 +12,16 @@ test "(x - y)^3 * 2/3 at x = 1/2, y = 5/3" {
   expect "{expression.evaluate(Point.of([Fraction(1, 2), Fraction(5, 3)]))}" == "-343/324"
 }
 
+// Returns the terms of a sum, from left to right. Anything else is its own only term.
+fn Expression.terms(self) -> List<Expression> {
+  if self is :sum(first, second) { first.terms() + second.terms() } else { [self] }
+}
+
+// Returns the factors of a product, in the same way.
+fn Expression.factors(self) -> List<Expression> {
+  if self is :product(first, second) { first.factors() + second.factors() } else { [self] }
+}
+
 test "sums and products keep their parts in order" (count: u8) {
   parts = List<Expression>.filled_by(Int(count) + 1, i => :variable(i))
   expect sum_of(parts).terms() == parts

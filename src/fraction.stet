@@ -45,6 +45,9 @@ pub fn Fraction.is_negative(self) -> Bool {
   @numerator.compare(Integer.from_int(0)) < 0
 }
 
+// This looks at the denominator as it stands, so it's false for 4/2.
+pub fn Fraction.is_whole(self) -> Bool { @denominator == one() }
+
 pub fn Fraction.neg(self) -> Fraction {
   Fraction { numerator: @numerator.neg(), denominator: @denominator }
 }

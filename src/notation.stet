@@ -1,57 +1,55 @@
 // Writes expressions with every * and ^ in place, so that the parser or a computer algebra system
 // can read them back.
 import ./expression { Expression }
-import ./fraction
+import ./fraction { Fraction }
 
-pub fn write(expression: Expression, names: [Text]) -> Text {
-  write_terms(expression, names).join(" ")
+// What comes before each + or - of the outermost sum.
+pub table Layout | gap: Str {
+  one_line       | " "
+  term_per_line  | "\n  "
 }
 
-// Writes each term of a sum. All but the first begin with "+ " or "- ".
-pub fn write_terms(expression: Expression, names: [Text]) -> List<Text> {
-  var written = List<Text>()
-  for at, term in expression.terms() {
-    written.push(match term {
-      :negated(inner) if at == 0 => "-{write_product(inner, names)}"
-      :negated(inner) => "- {write_product(inner, names)}"
-      _ if at == 0 => write_product(term, names)
-      else => "+ {write_product(term, names)}"
-    })
+pub fn write(expression: Expression, names: [Text], layout: Layout = :one_line) -> Text {
+  match expression {
+    :number(number) if number.is_negative() => "({write_number(number)})"
+    :number(number) => write_number(number)
+    :variable(variable) => names[variable]
+    :negated(inner) => "-{write_product(inner, names)}"
+    :sum(first, second) => added(write(first, names, layout), write(second, names, layout), layout)
+    :product(first, second) => multiplied(write_product(first, names), write_product(second, names))
+    :power(base, exponent) => "{write_base(base, names)}^{exponent}"
   }
+}
 
-  written
+// This doesn't cancel anything, so reduce the number first.
+pub fn write_number(number: Fraction) -> Text {
+  numerator = number.numerator.decimal()
+  if number.is_whole() { numerator } else { "{numerator}/{number.denominator.decimal()}" }
 }
 
 fn write_product(expression: Expression, names: [Text]) -> Text {
-  var written = ""
-  for at, factor in expression.factors() {
-    if at == 0 {
-      written += write_factor(factor, names)
-    } else if factor is :number(number) and number.numerator == fraction.one() {
-      written += "/{number.denominator}"
-    } else {
-      written += "*{write_factor(factor, names)}"
-    }
-  }
-
-  written
+  text = write(expression, names)
+  if expression is :sum(_, _) | :negated(_) { "({text})" } else { text }
 }
 
-fn write_factor(factor: Expression, names: [Text]) -> Text {
-  match factor {
-    :number(number) if number.sign() >= 0 => "{number}"
-    :number(number) => "({number})"
-    :variable(variable) => names[variable]
-    :power(base, exponent) if is_one_token(base) => "{write(base, names)}^{exponent}"
-    :power(base, exponent) => "({write(base, names)})^{exponent}"
-    :negated(_) | :sum(_, _) | :product(_, _) => "({write(factor, names)})"
-  }
+fn write_base(expression: Expression, names: [Text]) -> Text {
+  text = write(expression, names)
+  if is_atom(expression) { text } else { "({text})" }
 }
 
-fn is_one_token(expression: Expression) -> Bool {
-  if expression is :number(number) {
-    return number.sign() >= 0 and number.denominator == fraction.one()
-  }
-
+// A negative number is written with its own parentheses.
+fn is_atom(expression: Expression) -> Bool {
+  if expression is :number(number) { return number.is_whole() or number.is_negative() }
   expression is :variable(_)
+}
+
+// Writes a - b rather than a + -b.
+fn added(first: Str, second: Str, layout: Layout) -> Text {
+  if second.starts_with("-") { return "{first}{layout.gap}- {second[1..]}" }
+  "{first}{layout.gap}+ {second}"
+}
+
+// Writes a/2 rather than a*1/2.
+fn multiplied(first: Str, second: Str) -> Text {
+  if second.starts_with("1/") { "{first}{second[1..]}" } else { "{first}*{second}" }
 }

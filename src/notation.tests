@@ -13,10 +13,19 @@ test rewritten {
   "-(-a)^2 - -b"    => "-(-a)^2 - (-b)"
   "0.5^2 + (a^2)^3" => "(1/2)^2 + (a^2)^3"
   "a/(-2)"          => "a*(-1/2)"
+  "a*1*b/3/0.4"     => "a*1*b/3*5/2"
+  "a + (-b + c)"    => "a - b + c"
+  "a(b/2)^2(1/3 c)" => "a*(b/2)^2/3*c"
+}
+
+test "only the outermost sum is spread over lines" {
+  inequality = parser.parse("a(b + c) - (a - b)^2 + c >= 0")
+  expect write(inequality.left, inequality.names, :term_per_line)
+    == "a*(b + c)\n  - (a - b)^2\n  + c"
 }
 
 test "what's written reads back with the same value" (shape: Shape, place: Place) {
   original = shape.expression()
-  read_back = parser.parse("{write(original, samples.names)} >= a + b + c").left
+  read_back = parser.parse("{write(original, samples.names, each(Layout.all))} >= a + b + c").left
   expect read_back.evaluate(place.point()).compare(original.evaluate(place.point())) == 0
 }

@@ -51,12 +51,10 @@ fn conditions(inequality: Inequality) -> Text {
 }
 
 fn identity(inequality: Inequality, mix: Expression) -> List<Text> {
-  var lines: List<Text> = [notation.write(inequality.difference(), inequality.names)]
-  for at, term in notation.write_terms(mix, inequality.names) {
-    lines.push(if at == 0 { "  = {term}" } else { "  {term}" })
-  }
-
-  lines
+  [
+    notation.write(inequality.difference(), inequality.names),
+    "  = {notation.write(mix, inequality.names, :term_per_line)}",
+  ]
 }
 
 fn counterexample(inequality: Inequality, point: Point) -> List<Text> {
