@@ -14,6 +14,17 @@ pub type Expression =
   | product(Expression, Expression)
   | power(Expression, Exponent)
 
+// The variables' names, by number. No two are alike, so a name in an answer means one variable.
+pub type Names = List<Text>
+  where every at, name in it {
+    is_name(name) and every earlier in 0..at { it[earlier] != name }
+  }
+
+// A name is a letter and any digits after it.
+pub fn is_name(name: Str) -> Bool {
+  name.size > 0 and name[0].is_letter() and name.bytes[1..].all(byte => byte.is_digit())
+}
+
 // A fraction for each variable, all over one denominator. Variables past the end of the list are 0.
 pub data Point { numerators: List<Integer>, denominator: Integer } where denominator.sign() > 0
 

@@ -31,3 +31,8 @@ test "sums and products keep their parts in order" (count: u8) {
 test "an empty sum is 0, and an empty product is 1" {
   expect "{sum_of([]).evaluate(Point.of([]))} {product_of([]).evaluate(Point.of([]))}" == "0 1"
 }
+
+test "names are well formed, and no two are alike" {
+  expect Names.of(["B", "b", "x2", "x10"]) is not none
+  expect Names.of(["a", each("a", "", "2", "ab", "x-1"), "b"]) is none
+}

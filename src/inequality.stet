@@ -1,5 +1,5 @@
 // The question that a coach asks, and what it means.
-import ./expression { Expression, Point, Ratio }
+import ./expression { Expression, Names, Point, Ratio }
 
 pub table Relation | symbol: Str {
   at_least         | ">="
@@ -7,7 +7,7 @@ pub table Relation | symbol: Str {
 }
 
 pub data Inequality {
-  names: List<Text>,  // of the variables, by number
+  names: Names,
   left: Expression,
   relation: Relation,
   right: Expression,

@@ -1,7 +1,10 @@
 // Writes expressions with every * and ^ in place, so that the parser or a computer algebra system
 // can read them back.
-import ./expression { Expression }
+import ./expression { Exponent, Expression, Names }
 import ./fraction { Fraction }
+import ./reading { Meaning, Read, Setting, Whole }
+
+part proofs/notation
 
 // What comes before each + or - of the outermost sum.
 pub table Layout | gap: Str {
@@ -9,47 +12,93 @@ pub table Layout | gap: Str {
   term_per_line  | "\n  "
 }
 
-pub fn write(expression: Expression, names: [Text], layout: Layout = :one_line) -> Text {
+pub fn write(expression: Expression, names: Names, layout: Layout = :one_line) -> Text {
+  claim reading.spells(result, expression, names) by { sum_is_formula(result, expression, names) }
+  claim reads_as_sum(result, expression, names)
+
   match expression {
-    :number(number) if number.is_negative() => "({write_number(number)})"
-    :number(number) => write_number(number)
-    :variable(variable) => names[variable]
-    :negated(inner) => "-{write_product(inner, names)}"
-    :sum(first, second) => added(write(first, names, layout), write(second, names, layout), layout)
-    :product(first, second) => multiplied(write_product(first, names), write_product(second, names))
-    :power(base, exponent) => "{write_base(base, names)}^{exponent}"
+    :sum(first, second) => {
+      (before, after) = (write(first, names, layout), write(second, names, layout))
+      proof sum_reads_back(before, first, after, second, names, layout)
+      added(before, after, layout)
+    }
+    :negated(inner) => {
+      text = write_product(inner, names)
+      proof negation_reads_back(text, inner, names)
+      "-{text}"
+    }
+    else => write_product(expression, names)
+  }
+}
+
+fn write_product(expression: Expression, names: Names) -> Text {
+  claim reads_as_product(result, expression, names)
+
+  match expression {
+    :product(first, second) => {
+      (before, after) = (write_product(first, names), write_product(second, names))
+      proof product_reads_back(before, first, after, second, names)
+      multiplied(before, after)
+    }
+    :power(base, exponent) => {
+      text = write_atom(base, names)
+      proof power_reads_back(text, base, exponent, names)
+      "{text}^{exponent}"
+    }
+    :number(number) if not number.is_negative() => {
+      proof fraction_reads_back(number, names)
+      write_number(number)
+    }
+    else => write_atom(expression, names)
+  }
+}
+
+fn write_atom(expression: Expression, names: Names) -> Text {
+  claim reads_as_atom(result, expression, names)
+
+  match expression {
+    :variable(variable) => {
+      name = names[variable]
+      proof name_reads_back(variable, names)
+      name
+    }
+    :number(number) if number.is_whole() and not number.is_negative() => {
+      proof whole_reads_back(number, names)
+      write_number(number)
+    }
+    else => {
+      text = if expression is :number(number) {
+        write_number(number)
+      } else {
+        write(expression, names)
+      }
+
+      proof if expression is :number(number) { number_reads_back(number, names) }
+      proof group_reads_back(text, expression, names)
+      "({text})"
+    }
   }
 }
 
 // This doesn't cancel anything, so reduce the number first.
 pub fn write_number(number: Fraction) -> Text {
+  claim result == fraction_text(number.numerator.value(), number.denominator.value())
+
   numerator = number.numerator.decimal()
   if number.is_whole() { numerator } else { "{numerator}/{number.denominator.decimal()}" }
 }
 
-fn write_product(expression: Expression, names: [Text]) -> Text {
-  text = write(expression, names)
-  if expression is :sum(_, _) | :negated(_) { "({text})" } else { text }
-}
-
-fn write_base(expression: Expression, names: [Text]) -> Text {
-  text = write(expression, names)
-  if is_atom(expression) { text } else { "({text})" }
-}
-
-// A negative number is written with its own parentheses.
-fn is_atom(expression: Expression) -> Bool {
-  if expression is :number(number) { return number.is_whole() or number.is_negative() }
-  expression is :variable(_)
-}
-
 // Writes a - b rather than a + -b.
 fn added(first: Str, second: Str, layout: Layout) -> Text {
+  claim result == first + signed(second, layout)
+
   if second.starts_with("-") { return "{first}{layout.gap}- {second[1..]}" }
   "{first}{layout.gap}+ {second}"
 }
 
 // Writes a/2 rather than a*1/2.
 fn multiplied(first: Str, second: Str) -> Text {
+  claim result == first + as_later_factor(second)
+
   if second.starts_with("1/") { "{first}{second[1..]}" } else { "{first}*{second}" }
 }
