@@ -24,9 +24,15 @@ pub spec fn meaning_of(expression: Expression, setting: Setting) -> Meaning {
 pub spec fn spells(text: [u8], expression: Expression, names: [Text]) -> Bool {
   every setting: Setting {
     if setting.names == names {
-      read_sum(text, setting) == Read { meaning: meaning_of(expression, setting), rest: [] }
+      read_formula(text, setting) == meaning_of(expression, setting)
     }
   }
+}
+
+// Returns none unless the whole text is a formula.
+pub spec fn read_formula(text: [u8], setting: Setting) -> Meaning? {
+  read = try read_sum(text, setting)
+  if read.rest.is_empty() { read.meaning } else { none }
 }
 
 pub spec fn read_sum(text: [u8], setting: Setting) -> Read? {

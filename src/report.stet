@@ -3,7 +3,9 @@ import ./check
 import ./expression { Expression, Point }
 import ./inequality { Inequality }
 import ./notation
+import ./reading { Setting }
 import ./solver { Verdict }
+import ./statement { Part }
 
 pub table Outcome | heading: Str | exit_code: u8 {
   proved          | "Proved"     | 0
@@ -16,6 +18,7 @@ pub data Report { outcome: Outcome, text: Text }
 pub fn answer(inequality: Inequality) -> Report {
   claim if succeeds and result.outcome == :proved { check.is_true(inequality) }
   claim if succeeds and result.outcome == :refuted { not check.is_true(inequality) }
+  claim if succeeds and result.outcome == :proved { statement.shows_proof(result.text, inequality) }
 
   match solver.decide(inequality) {
     :proved(mix) => report(:proved, inequality, identity(inequality, mix))
@@ -25,39 +28,58 @@ pub fn answer(inequality: Inequality) -> Report {
 }
 
 pub fn undecided(inequality: Inequality, reason: Str) -> Report {
-  report(:undecided, inequality, ["{reason} It may be true, or it may be false."])
+  report(:undecided, inequality, "{reason} It may be true, or it may be false.")
+}
+
+fn report(outcome: Outcome, inequality: Inequality, details: Str) -> Report {
+  Report { outcome, text: "{outcome.heading}: {question(inequality)}\n\n{details}" }
 }
 
 // The first lines repeat the question, so that the coach can see how it was read.
-fn report(outcome: Outcome, inequality: Inequality, details: [Text]) -> Report {
+fn question(inequality: Inequality) -> Text {
+  claim statement.repeats(result, inequality)
+
   left = notation.write(inequality.left, inequality.names)
   right = notation.write(inequality.right, inequality.names)
-  var lines: List<Text> = ["{outcome.heading}: {left} {inequality.relation.symbol} {right}"]
-  if not inequality.names.is_empty() { lines.push("for all {conditions(inequality)}") }
-  lines.push("")
-  lines.extend(details)
-  Report { outcome, text: lines.join("\n") }
+  "{left} {inequality.relation.symbol} {right}{conditions(inequality)}"
 }
 
 fn conditions(inequality: Inequality) -> Text {
+  claim result == statement.conditions_line(inequality)
+
   var real = List<Text>(), nonnegative = List<Text>(), groups = List<Text>()
   for variable, name in inequality.names {
+    invariant real == statement.names_among(inequality, variable, false)
+    invariant nonnegative == statement.names_among(inequality, variable, true)
+
     if inequality.nonnegative.has(variable) { nonnegative.push(name) } else { real.push(name) }
   }
 
   if not real.is_empty() { groups.push("real {real.join(", ")}") }
   if not nonnegative.is_empty() { groups.push("{nonnegative.join(", ")} >= 0") }
-  groups.join(" and all ")
+  if groups.is_empty() { "" } else { "\nfor all {groups.join(" and all ")}" }
 }
 
-fn identity(inequality: Inequality, mix: Expression) -> List<Text> {
-  [
-    notation.write(inequality.difference(), inequality.names),
-    "  = {notation.write(mix, inequality.names, :term_per_line)}",
-  ]
+fn identity(inequality: Inequality, mix: Expression) -> Text {
+  proved require check.is_proof(inequality, mix)
+  claim statement.is_identity(result, inequality)
+
+  difference = notation.write(inequality.difference(), inequality.names)
+  squares = notation.write(mix, inequality.names, :term_per_line)
+  prove every point: Point {
+    statement.is_identity_at(point, difference, squares, inequality)
+  } by {
+    setting = Setting { names: inequality.names, nonnegative: inequality.nonnegative, point }
+    prove reading.read_formula(difference, setting)
+      == reading.meaning_of(inequality.difference(), setting)
+    prove reading.read_formula(squares, setting) == reading.meaning_of(mix, setting)
+    prove check.are_equal_at(inequality.difference(), mix, point)
+  }
+
+  "{difference}\n  = {squares}"
 }
 
-fn counterexample(inequality: Inequality, point: Point) -> List<Text> {
+fn counterexample(inequality: Inequality, point: Point) -> Text {
   values = List.filled_by(inequality.names.size, variable => {
     "{inequality.names[variable]} = {point.coordinate(variable)}"
   })
@@ -66,5 +88,5 @@ fn counterexample(inequality: Inequality, point: Point) -> List<Text> {
   if not values.is_empty() { lines.push("At {values.join(", ")}") }
   lines.push("  left side  = {inequality.left.evaluate(point)}")
   lines.push("  right side = {inequality.right.evaluate(point)}")
-  lines
+  lines.join("\n")
 }

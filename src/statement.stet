@@ -1,0 +1,79 @@
+// What the whole text of an answer has to state, for a coach to rely on it. Only claims use this.
+import ./expression { Point, Ratio }
+import ./inequality { Inequality }
+import ./reading { Setting }
+
+// Some part of an answer's text.
+pub spec data Part { bytes: List<u8> }
+
+// The text is the heading, the question, a blank line and the details.
+pub spec fn is_answer(text: [u8], heading: Str, inequality: Inequality, details: [u8]) -> Bool {
+  any question: Part {
+    repeats(question.bytes, inequality)
+      and text == heading.bytes + question.bytes + "\n\n" + details
+  }
+}
+
+// The text shows each side, the relation between them, and the conditions.
+pub spec fn repeats(text: [u8], inequality: Inequality) -> Bool {
+  symbol = if inequality.relation == :at_least { " >= " } else { " <= " }
+  any left: Part, right: Part {
+    reading.spells(left.bytes, inequality.left, inequality.names)
+      and reading.spells(right.bytes, inequality.right, inequality.names)
+      and text == left.bytes + symbol + right.bytes + conditions_line(inequality)
+  }
+}
+
+pub spec fn conditions_line(inequality: Inequality) -> [u8] {
+  real = names_among(inequality, inequality.names.size, false)
+  nonnegative = names_among(inequality, inequality.names.size, true)
+  match (real.is_empty(), nonnegative.is_empty()) {
+    (true, true) => []
+    (false, true) => "\nfor all real ".bytes + real.join(", ")
+    (true, false) => "\nfor all ".bytes + nonnegative.join(", ") + " >= 0"
+    (false, false) =>
+      "\nfor all real ".bytes + real.join(", ") + " and all " + nonnegative.join(", ") + " >= 0"
+  }
+}
+
+// The names of the nonnegative variables, or of the others, among the first `count`.
+pub spec fn names_among(inequality: Inequality, count: Int, is_nonnegative: Bool) -> [Text] {
+  if not 0 < count <= inequality.names.size { return [] }
+  earlier = names_among(inequality, count - 1, is_nonnegative)
+  is_wanted = (any variable in inequality.nonnegative { variable == count - 1 }) == is_nonnegative
+  if is_wanted { earlier + [inequality.names[count - 1]] } else { earlier }
+}
+
+pub spec fn shows_proof(text: [u8], inequality: Inequality) -> Bool {
+  any details: Part {
+    is_identity(details.bytes, inequality)
+      and is_answer(text, "Proved: ", inequality, details.bytes)
+  }
+}
+
+// The text is two formulas with = between them. Whatever the variables are, the first is the
+// difference between the sides, and the second is a positive mix with the same value.
+pub spec fn is_identity(text: [u8], inequality: Inequality) -> Bool {
+  any first: Part, second: Part {
+    text == first.bytes + "\n  = " + second.bytes
+      and every point: Point { is_identity_at(point, first.bytes, second.bytes, inequality) }
+  }
+}
+
+pub spec fn is_identity_at(
+  point: Point,
+  first: [u8],
+  second: [u8],
+  inequality: Inequality,
+) -> Bool {
+  setting = Setting { names: inequality.names, nonnegative: inequality.nonnegative, point }
+  difference = reading.read_formula(first, setting) else return false
+  mix = reading.read_formula(second, setting) else return false
+  difference.value == inequality.gap_at(point)
+    and mix.is_positive_mix
+    and are_equal(mix.value, difference.value)
+}
+
+pub spec fn are_equal(a: Ratio, b: Ratio) -> Bool {
+  a.bottom > 0 and b.bottom > 0 and a.top * b.bottom == b.top * a.bottom
+}
