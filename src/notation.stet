@@ -83,6 +83,10 @@ fn write_atom(expression: Expression, names: Names) -> Text {
 // This doesn't cancel anything, so reduce the number first.
 pub fn write_number(number: Fraction) -> Text {
   claim result == fraction_text(number.numerator.value(), number.denominator.value())
+  claim reading.spells(result, :number(number), []) by {
+    number_reads_back(number, [])
+    sum_is_formula(result, :number(number), [])
+  }
 
   numerator = number.numerator.decimal()
   if number.is_whole() { numerator } else { "{numerator}/{number.denominator.decimal()}" }

@@ -1,6 +1,7 @@
 // Words a verdict for the coach.
 import ./check
-import ./expression { Expression, Point }
+import ./expression { Expression, Names, Point, Ratio }
+import ./fraction { Fraction }
 import ./inequality { Inequality }
 import ./notation
 import ./reading { Setting }
@@ -19,6 +20,9 @@ pub fn answer(inequality: Inequality) -> Report {
   claim if succeeds and result.outcome == :proved { check.is_true(inequality) }
   claim if succeeds and result.outcome == :refuted { not check.is_true(inequality) }
   claim if succeeds and result.outcome == :proved { statement.shows_proof(result.text, inequality) }
+  claim if succeeds and result.outcome == :refuted {
+    statement.shows_counterexample(result.text, inequality)
+  }
 
   match solver.decide(inequality) {
     :proved(mix) => report(:proved, inequality, identity(inequality, mix))
@@ -80,13 +84,27 @@ fn identity(inequality: Inequality, mix: Expression) -> Text {
 }
 
 fn counterexample(inequality: Inequality, point: Point) -> Text {
-  values = List.filled_by(inequality.names.size, variable => {
-    "{inequality.names[variable]} = {point.coordinate(variable)}"
+  claim statement.gives_values(result, inequality, point)
+
+  variables = point_line(inequality.names, point)
+  left = labeled("  left side ", inequality.left.evaluate(point))
+  right = labeled("  right side", inequality.right.evaluate(point))
+  "{variables}{left}\n{right}"
+}
+
+fn point_line(names: Names, point: Point) -> Text {
+  claim statement.gives_point(result, names, point)
+
+  values =
+    List.filled_by(names.size, variable => labeled(names[variable], point.coordinate(variable)))
+  if values.is_empty() { "" } else { "At {values.join(", ")}\n" }
+}
+
+fn labeled(label: Str, number: Fraction) -> Text {
+  claim statement.gives_value(result, label, Ratio {
+    top: number.numerator.value(),
+    bottom: number.denominator.value(),
   })
 
-  var lines = List<Text>()
-  if not values.is_empty() { lines.push("At {values.join(", ")}") }
-  lines.push("  left side  = {inequality.left.evaluate(point)}")
-  lines.push("  right side = {inequality.right.evaluate(point)}")
-  lines.join("\n")
+  "{label} = {notation.write_number(number.reduced())}"
 }

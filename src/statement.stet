@@ -1,10 +1,12 @@
 // What the whole text of an answer has to state, for a coach to rely on it. Only claims use this.
+import ./check
 import ./expression { Point, Ratio }
 import ./inequality { Inequality }
 import ./reading { Setting }
 
 // Some part of an answer's text.
 pub spec data Part { bytes: List<u8> }
+pub spec data Parts { texts: List<Text> }
 
 // The text is the heading, the question, a blank line and the details.
 pub spec fn is_answer(text: [u8], heading: Str, inequality: Inequality, details: [u8]) -> Bool {
@@ -72,6 +74,46 @@ pub spec fn is_identity_at(
   difference.value == inequality.gap_at(point)
     and mix.is_positive_mix
     and are_equal(mix.value, difference.value)
+}
+
+pub spec fn shows_counterexample(text: [u8], inequality: Inequality) -> Bool {
+  any details: Part, point: Point {
+    check.is_counterexample(inequality, point)
+      and gives_values(details.bytes, inequality, point)
+      and is_answer(text, "False: ", inequality, details.bytes)
+  }
+}
+
+// The text gives the value of each variable at the point, and then of each side.
+pub spec fn gives_values(text: [u8], inequality: Inequality, point: Point) -> Bool {
+  any variables: Part, left: Part, right: Part {
+    gives_point(variables.bytes, inequality.names, point)
+      and gives_value(left.bytes, "  left side ", inequality.left.value_at(point))
+      and gives_value(right.bytes, "  right side", inequality.right.value_at(point))
+      and text == variables.bytes + left.bytes + "\n" + right.bytes
+  }
+}
+
+pub spec fn gives_point(text: [u8], names: [Text], point: Point) -> Bool {
+  if names.is_empty() { return text.is_empty() }
+  any values: Parts {
+    values.texts.size == names.size
+      and text == "At ".bytes + values.texts.join(", ") + "\n"
+      and every variable, name in names {
+        gives_value(values.texts[variable], name, Ratio {
+          top: point.numerator_of(variable),
+          bottom: point.denominator.value(),
+        })
+      }
+  }
+}
+
+// The text is the label, = and a number with this value.
+pub spec fn gives_value(text: [u8], label: [u8], value: Ratio) -> Bool {
+  text.strip_prefix(label + " = ") is some(number) and every point: Point {
+    reading.read_formula(number, Setting { names: [], nonnegative: [], point }) is some(meaning)
+      and are_equal(meaning.value, value)
+  }
 }
 
 pub spec fn are_equal(a: Ratio, b: Ratio) -> Bool {
