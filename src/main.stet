@@ -8,6 +8,7 @@ import ./inequality { Inequality }
 import ./monomial { DegreeTooLarge }
 import ./parser
 import ./report { Report }
+import ./statement
 
 const max_memory_bytes = 4 << 30
 
@@ -70,12 +71,19 @@ fn limited<R: Copy + Owned, E: Copy>(
   }
 }
 
-fn run(options: Options, memory_bytes: Size) -> Report {
-  limits = tasks.Limits { cpu: :total(options.time), memory: memory_bytes }
-  inequality = limited(limits, () => read_inequality(options)) catch Exhausted(_) {
+fn read_within(limits: tasks.Limits, options: Options) -> Inequality {
+  limited(limits, () => read_inequality(options)) catch Exhausted(_) {
     fail Refusal { message: "a number in the inequality is too large to work out" }
   }
+}
 
+fn run(options: Options, memory_bytes: Size) -> Report {
+  claim if succeeds {
+    any read_within(_, _) returned inequality { result.is_right(inequality) }
+  }
+
+  limits = tasks.Limits { cpu: :total(options.time), memory: memory_bytes }
+  inequality = read_within(limits, options)
   limited(limits, () => report.answer(inequality)) catch e {
     report.undecided(inequality, match e {
       Exhausted(:time) => "Ran out of time after {options.time}, which --time can extend."
@@ -88,6 +96,16 @@ fn run(options: Options, memory_bytes: Size) -> Report {
 // This mustn't fail, since that would exit with 1, which means that the inequality is false.
 fn main() -> u8 {
   claim succeeds
+
+  // Once the question is read, all that's printed is a right answer to it, with that exit code.
+  claim every read_within(_, _) returned inequality {
+    io.printed() is some(text)
+      and text.ends_with("\n")
+      and statement.is_right(result, text[..text.size - 1], inequality)
+  }
+
+  // No other way of ending is reported as False.
+  claim if result == 1 { read_within returned _ }
 
   options = cli.read<Options>("polyproof") catch e { return cli.report(e) }
   answer = run(options, max_memory_bytes) catch refusal {

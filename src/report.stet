@@ -16,6 +16,10 @@ pub table Outcome | heading: Str | exit_code: u8 {
 
 pub data Report { outcome: Outcome, text: Text }
 
+pub spec fn Report.is_right(self, inequality: Inequality) -> Bool {
+  statement.is_right(@outcome.exit_code, @text, inequality)
+}
+
 pub fn answer(inequality: Inequality) -> Report {
   claim if succeeds and result.outcome == :proved { check.is_true(inequality) }
   claim if succeeds and result.outcome == :refuted { not check.is_true(inequality) }
@@ -23,6 +27,8 @@ pub fn answer(inequality: Inequality) -> Report {
   claim if succeeds and result.outcome == :refuted {
     statement.shows_counterexample(result.text, inequality)
   }
+
+  claim if succeeds { result.is_right(inequality) }
 
   match solver.decide(inequality) {
     :proved(mix) => report(:proved, inequality, identity(inequality, mix))
@@ -32,10 +38,17 @@ pub fn answer(inequality: Inequality) -> Report {
 }
 
 pub fn undecided(inequality: Inequality, reason: Str) -> Report {
-  report(:undecided, inequality, "{reason} It may be true, or it may be false.")
+  claim result.outcome == :undecided and result.is_right(inequality)
+
+  details = "{reason} It may be true, or it may be false."
+  prove Part { bytes: details.bytes }.bytes.ends_with("It may be true, or it may be false.")
+  report(:undecided, inequality, details)
 }
 
 fn report(outcome: Outcome, inequality: Inequality, details: Str) -> Report {
+  claim result.outcome == outcome
+  claim statement.is_answer(result.text, outcome.heading, inequality, details)
+
   Report { outcome, text: "{outcome.heading}: {question(inequality)}\n\n{details}" }
 }
 

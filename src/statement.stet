@@ -8,11 +8,21 @@ import ./reading { Setting }
 pub spec data Part { bytes: List<u8> }
 pub spec data Parts { texts: List<Text> }
 
+// The exit code and the text say the same thing about this inequality, and it's so.
+pub spec fn is_right(exit_code: Int, text: [u8], inequality: Inequality) -> Bool {
+  match exit_code {
+    0 => shows_proof(text, inequality) and check.is_true(inequality)
+    1 => shows_counterexample(text, inequality) and not check.is_true(inequality)
+    3 => admits_neither(text, inequality)
+    else => false
+  }
+}
+
 // The text is the heading, the question, a blank line and the details.
 pub spec fn is_answer(text: [u8], heading: Str, inequality: Inequality, details: [u8]) -> Bool {
   any question: Part {
     repeats(question.bytes, inequality)
-      and text == heading.bytes + question.bytes + "\n\n" + details
+      and text == heading.bytes + ": " + question.bytes + "\n\n" + details
   }
 }
 
@@ -46,10 +56,16 @@ pub spec fn names_among(inequality: Inequality, count: Int, is_nonnegative: Bool
   if is_wanted { earlier + [inequality.names[count - 1]] } else { earlier }
 }
 
+pub spec fn admits_neither(text: [u8], inequality: Inequality) -> Bool {
+  any details: Part {
+    details.bytes.ends_with("It may be true, or it may be false.")
+      and is_answer(text, "Undecided", inequality, details.bytes)
+  }
+}
+
 pub spec fn shows_proof(text: [u8], inequality: Inequality) -> Bool {
   any details: Part {
-    is_identity(details.bytes, inequality)
-      and is_answer(text, "Proved: ", inequality, details.bytes)
+    is_identity(details.bytes, inequality) and is_answer(text, "Proved", inequality, details.bytes)
   }
 }
 
@@ -80,7 +96,7 @@ pub spec fn shows_counterexample(text: [u8], inequality: Inequality) -> Bool {
   any details: Part, point: Point {
     check.is_counterexample(inequality, point)
       and gives_values(details.bytes, inequality, point)
-      and is_answer(text, "False: ", inequality, details.bytes)
+      and is_answer(text, "False", inequality, details.bytes)
   }
 }
 
