@@ -4,6 +4,7 @@ import io
 import scan
 import system
 import tasks
+import ./conditions
 import ./inequality { Inequality }
 import ./monomial { DegreeTooLarge }
 import ./parser
@@ -27,15 +28,23 @@ Options is cli.Cli { inequality as "INEQUALITY", nonneg as "--nonneg NAMES" }
 type Refusal { message: Text }
 type Exhausted = time | memory
 
+// The inequality is the one that was parsed, and its conditions are just those after --nonneg.
+spec fn is_asked(inequality: Inequality, parsed: Inequality, nonneg: [Text]) -> Bool {
+  inequality == Inequality { ..parsed, nonnegative: inequality.nonnegative }
+    and conditions.are_stated(inequality.nonnegative, nonneg, parsed.names)
+}
+
 fn read_inequality(options: Options) -> Inequality {
+  claim if succeeds and parser.parse(options.inequality.text()) returns parsed {
+    is_asked(result, parsed, options.nonneg)
+  }
+
   var inequality = parser.parse(options.inequality.text()) catch e {
     fail Refusal { message: "{position(e)}: {e.message}" }
   }
 
-  for list in options.nonneg {
-    for name in list.split(',') {
-      inequality.nonnegative.extend(variables(name.trim(), inequality))
-    }
+  inequality.nonnegative = conditions.read(options.nonneg, inequality.names) catch e {
+    fail Refusal { message: "--nonneg names '{e.name}', which isn't a variable of the inequality" }
   }
 
   inequality
@@ -43,18 +52,6 @@ fn read_inequality(options: Options) -> Inequality {
 
 fn position(error: scan.ParseError) -> Text {
   if error.line == 1 { "column {error.column}" } else { "line {error.line}, column {error.column}" }
-}
-
-fn variables(name: Str, inequality: Inequality) -> List<Size> {
-  if name == "all" {
-    return List.filled_by(inequality.names.size, variable => variable)
-  }
-
-  variable = inequality.names.find(name) else fail Refusal {
-    message: "--nonneg names '{name}', which isn't a variable of the inequality",
-  }
-
-  [variable]
 }
 
 // A short input can ask for any amount of work, as (a + b + c)^100000 does.
@@ -72,6 +69,10 @@ fn limited<R: Copy + Owned, E: Copy>(
 }
 
 fn read_within(limits: tasks.Limits, options: Options) -> Inequality {
+  claim if succeeds and parser.parse(options.inequality.text()) returns parsed {
+    is_asked(result, parsed, options.nonneg)
+  }
+
   limited(limits, () => read_inequality(options)) catch Exhausted(_) {
     fail Refusal { message: "a number in the inequality is too large to work out" }
   }
