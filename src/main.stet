@@ -78,13 +78,9 @@ fn read_within(limits: tasks.Limits, options: Options) -> Inequality {
   }
 }
 
-fn run(options: Options, memory_bytes: Size) -> Report {
-  claim if succeeds {
-    any read_within(_, _) returned inequality { result.is_right(inequality) }
-  }
+fn answer_within(limits: tasks.Limits, options: Options, inequality: Inequality) -> Report {
+  claim result.is_right(inequality)
 
-  limits = tasks.Limits { cpu: :total(options.time), memory: memory_bytes }
-  inequality = read_within(limits, options)
   limited(limits, () => report.answer(inequality)) catch e {
     report.undecided(inequality, match e {
       Exhausted(:time) => "Ran out of time after {options.time}, which --time can extend."
@@ -92,6 +88,16 @@ fn run(options: Options, memory_bytes: Size) -> Report {
       DegreeTooLarge(_) => "The degree is too large to multiply out."
     })
   }
+}
+
+fn run(options: Options, memory_bytes: Size) -> Report {
+  claim before read_within(_, given) { identical(given, options) }
+  claim if succeeds {
+    any read_within(_, _) returned inequality { result.is_right(inequality) }
+  }
+
+  limits = tasks.Limits { cpu: :total(options.time), memory: memory_bytes }
+  answer_within(limits, options, read_within(limits, options))
 }
 
 // This mustn't fail, since that would exit with 1, which means that the inequality is false.

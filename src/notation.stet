@@ -22,15 +22,12 @@ pub fn write(expression: Expression, names: Names, layout: Layout = :one_line) -
       proof sum_reads_back(before, first, after, second, names, layout)
       added(before, after, layout)
     }
-    :negated(inner) => {
-      text = write_product(inner, names)
-      proof negation_reads_back(text, inner, names)
-      "-{text}"
-    }
+    :negated(inner) => "-{write_product(inner, names)}"
     else => write_product(expression, names)
   }
 }
 
+// This and `write_atom` pass on what isn't of their level, and that comes back in parentheses.
 fn write_product(expression: Expression, names: Names) -> Text {
   claim reads_as_product(result, expression, names)
 
@@ -62,10 +59,7 @@ fn write_atom(expression: Expression, names: Names) -> Text {
       proof name_reads_back(variable, names)
       name
     }
-    :number(number) if number.is_whole() and not number.is_negative() => {
-      proof whole_reads_back(number, names)
-      write_number(number)
-    }
+    :number(number) if number.is_whole() and not number.is_negative() => write_number(number)
     else => {
       text = if expression is :number(number) {
         write_number(number)

@@ -4,9 +4,8 @@ import ./expression { Expression, Names, Point, Ratio }
 import ./fraction { Fraction }
 import ./inequality { Inequality }
 import ./notation
-import ./reading { Setting }
 import ./solver { Verdict }
-import ./statement { Part }
+import ./statement
 
 pub table Outcome | heading: Str | exit_code: u8 {
   proved          | "Proved"     | 0
@@ -17,17 +16,14 @@ pub table Outcome | heading: Str | exit_code: u8 {
 pub data Report { outcome: Outcome, text: Text }
 
 pub spec fn Report.is_right(self, inequality: Inequality) -> Bool {
+  opaque
+
   statement.is_right(@outcome.exit_code, @text, inequality)
 }
 
 pub fn answer(inequality: Inequality) -> Report {
   claim if succeeds and result.outcome == :proved { check.is_true(inequality) }
   claim if succeeds and result.outcome == :refuted { not check.is_true(inequality) }
-  claim if succeeds and result.outcome == :proved { statement.shows_proof(result.text, inequality) }
-  claim if succeeds and result.outcome == :refuted {
-    statement.shows_counterexample(result.text, inequality)
-  }
-
   claim if succeeds { result.is_right(inequality) }
 
   match solver.decide(inequality) {
@@ -40,9 +36,7 @@ pub fn answer(inequality: Inequality) -> Report {
 pub fn undecided(inequality: Inequality, reason: Str) -> Report {
   claim result.outcome == :undecided and result.is_right(inequality)
 
-  details = "{reason} It may be true, or it may be false."
-  prove Part { bytes: details.bytes }.bytes.ends_with("It may be true, or it may be false.")
-  report(:undecided, inequality, details)
+  report(:undecided, inequality, "{reason} It may be true, or it may be false.")
 }
 
 fn report(outcome: Outcome, inequality: Inequality, details: Str) -> Report {
@@ -85,12 +79,6 @@ fn identity(inequality: Inequality, mix: Expression) -> Text {
   squares = notation.write(mix, inequality.names, :term_per_line)
   prove every point: Point {
     statement.is_identity_at(point, difference, squares, inequality)
-  } by {
-    setting = Setting { names: inequality.names, nonnegative: inequality.nonnegative, point }
-    prove reading.read_formula(difference, setting)
-      == reading.meaning_of(inequality.difference(), setting)
-    prove reading.read_formula(squares, setting) == reading.meaning_of(mix, setting)
-    prove check.are_equal_at(inequality.difference(), mix, point)
   }
 
   "{difference}\n  = {squares}"

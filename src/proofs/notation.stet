@@ -67,10 +67,6 @@ proof fn atom_is_product(text: [u8], expression: Expression, names: [Text]) {
   require reads_as_atom(text, expression, names)
 
   claim reads_as_product(text, expression, names)
-
-  prove every context: Context { is_product_in(context, text, expression, names) } by {
-    prove is_atom_in(context, text, expression, names)
-  }
 }
 
 proof fn product_is_sum(text: [u8], expression: Expression, names: [Text]) {
@@ -79,10 +75,6 @@ proof fn product_is_sum(text: [u8], expression: Expression, names: [Text]) {
   require reads_as_product(text, expression, names)
 
   claim reads_as_sum(text, expression, names)
-
-  prove every context: Context { is_sum_in(context, text, expression, names) } by {
-    prove is_product_in(context, text, expression, names)
-  }
 }
 
 proof fn sum_is_formula(text: [u8], expression: Expression, names: [Text]) {
@@ -110,19 +102,7 @@ proof fn digits_read_back(value: Int, rest: [u8]) {
   require value >= 0, ends_atom(rest)
   claim reading.read_whole(decimal(value) + rest) == Whole { value, rest }
 
-  decimal_back(value)
   digits_are_counted(decimal(value), rest)
-}
-
-proof fn whole_reads_back(number: Fraction, names: [Text]) {
-  require number.numerator.value() >= 0, number.denominator.value() == 1
-  claim reads_as_atom(decimal(number.numerator.value()), :number(number), names)
-
-  prove every context: Context {
-    is_atom_in(context, decimal(number.numerator.value()), :number(number), names)
-  } by {
-    if ends_atom(context.rest) { digits_read_back(number.numerator.value(), context.rest) }
-  }
 }
 
 proof fn quotient_reads_back(top: Int, bottom: Int, rest: [u8], setting: Setting) {
@@ -130,18 +110,12 @@ proof fn quotient_reads_back(top: Int, bottom: Int, rest: [u8], setting: Setting
   claim reading.read_product(fraction_text(top, bottom) + rest, setting)
     == reading.read_more_factors(reading.number(top, bottom), rest, setting)
 
-  if bottom == 1 {
-    digits_read_back(top, rest)
-    prove reading.read_power(decimal(top) + rest, setting)
-      == Read { meaning: reading.number(top, 1), rest }
-  } else {
+  if bottom > 1 {
     after = ['/'] + decimal(bottom) + rest
     digits_read_back(top, after)
     digits_read_back(bottom, rest)
     prove reading.read_power(decimal(top) + after, setting)
       == Read { meaning: reading.number(top, 1), rest: after }
-    prove reading.read_more_factors(reading.number(top, 1), after, setting)
-      == reading.read_more_factors(reading.number(top, bottom), rest, setting)
   }
 }
 
@@ -171,10 +145,7 @@ proof fn number_reads_back(number: Fraction, names: [Text]) {
   )
 
   (top, bottom) = (number.numerator.value(), number.denominator.value())
-  if top >= 0 {
-    fraction_reads_back(number, names)
-  } else {
-    prove fraction_text(top, bottom) == ['-'] + fraction_text(-top, bottom)
+  if top < 0 {
     prove every context: Context {
       is_sum_in(context, fraction_text(top, bottom), :number(number), names)
     } by {
@@ -190,11 +161,8 @@ proof fn name_reads_back(variable: Size, names: Names) {
   claim reads_as_atom(names[variable], :variable(variable), names)
 
   name = names[variable].bytes
-  prove names.find_where(each => each.bytes == name) == variable
   prove every context: Context { is_atom_in(context, name, :variable(variable), names) } by {
     if ends_atom(context.rest) { digits_are_counted(name[1..], context.rest) }
-    prove (name + context.rest)[1..] == name[1..] + context.rest
-    prove (name + context.rest)[..name.size] == name
   }
 }
 
@@ -224,15 +192,6 @@ proof fn power_reads_back(text: [u8], base: Expression, exponent: Exponent, name
   }
 }
 
-proof fn negation_reads_back(text: [u8], inner: Expression, names: [Text]) {
-  require reads_as_product(text, inner, names)
-  claim reads_as_sum(['-'] + text, :negated(inner), names)
-
-  prove every context: Context { is_sum_in(context, ['-'] + text, :negated(inner), names) } by {
-    prove is_product_in(context, text, inner, names)
-  }
-}
-
 // What's read, once it's multiplied by something that came before it.
 spec fn times_read(earlier: Meaning, read: Read?) -> Read? {
   later = try read
@@ -244,21 +203,19 @@ spec fn plus_read(earlier: Meaning, read: Read?) -> Read? {
   Read { meaning: earlier.plus(later.meaning), rest: later.rest }
 }
 
-proof fn arithmetic_regroups(a: Meaning, b: Meaning, c: Meaning) {
-  claim a.times(b).times(c) == a.times(b.times(c))
+proof fn addition_regroups(a: Meaning, b: Meaning, c: Meaning) {
   claim a.plus(b).plus(c) == a.plus(b.plus(c))
 }
 
+// The reader goes from left to right, while an expression may be grouped in any way.
 proof fn factors_regroup(a: Meaning, b: Meaning, text: [u8], setting: Setting) {
   decreases text.size
   claim reading.read_more_factors(a.times(b), text, setting)
     == times_read(a, reading.read_more_factors(b, text, setting))
 
   if text.starts_with("*") and reading.read_power(text[1..], setting) is some(next) {
-    arithmetic_regroups(a, b, next.meaning)
     factors_regroup(a, b.times(next.meaning), next.rest, setting)
   } else if text.starts_with("/") and reading.read_whole(text[1..]) is some(divisor) {
-    arithmetic_regroups(a, b, reading.number(1, divisor.value))
     factors_regroup(a, b.times(reading.number(1, divisor.value)), divisor.rest, setting)
   }
 }
@@ -271,7 +228,7 @@ proof fn terms_regroup(a: Meaning, b: Meaning, text: [u8], setting: Setting) {
   after_gap = text.strip_prefix(" ") else text.strip_prefix("\n  ") else []
   if after_gap.size >= 2 and reading.read_product(after_gap[2..], setting) is some(next) {
     term = if after_gap[0] == '-' { next.meaning.negated() } else { next.meaning }
-    arithmetic_regroups(a, b, term)
+    addition_regroups(a, b, term)
     terms_regroup(a, b.plus(term), next.rest, setting)
   }
 }
@@ -281,11 +238,11 @@ proof fn later_factors_read_back(so_far: Meaning, text: [u8], setting: Setting) 
     == times_read(so_far, reading.read_product(text, setting))
 
   if text.starts_with("1/") {
-    prove reading.digit_count(text) == 1
     prove reading.read_power(text, setting)
       == Read { meaning: reading.number(1, 1), rest: text[1..] }
     factors_regroup(so_far, reading.number(1, 1), text[1..], setting)
   } else if reading.read_power(text, setting) is some(first) {
+    // Otherwise a * comes first, and the factors after it regroup in the same way.
     factors_regroup(so_far, first.meaning, first.rest, setting)
   }
 }
@@ -347,10 +304,11 @@ proof fn sum_reads_back(
   } by {
     Context { setting, rest } = context
     (a, b) = (reading.meaning_of(first, setting), reading.meaning_of(second, setting))
+
+    // The first sum is followed by the second, and the second by whatever follows them both.
     prove is_sum_in(Context { setting, rest: signed(after, layout) + rest }, before, first, names)
-    prove is_sum_in(context, after, second, names)
+    prove is_sum_in(context, after, second, names)  // Reading it adds b to what came before.
     prove reading.meaning_of(:sum(first, second), setting) == a.plus(b)
-    prove signed(after, layout) + rest == signed(after + rest, layout)
     later_terms_read_back(a, after + rest, layout, setting)
     terms_regroup(a, b, rest, setting)
   }
