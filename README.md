@@ -43,6 +43,8 @@ It exits with 0 for Proved, 1 for False, 2 if the question can't be read, and 3 
 - Write two polynomials with `>=` or `<=` between them. They may use `+ - * ^`, parentheses, exact
   decimals and division by a number. The first lines of the answer show how they were read.
 - A variable is a letter and any digits after it. So `2ab` is `2*a*b`, and `x1` is one variable.
+- Words such as `sqrt`, `Sin`, `pi` and `alpha` are refused, and so is `1e-3`. If you do mean a
+  product that's spelled like one, write its `*`. Any other letters are a product, even `f(x)`.
 - Variables are real, unless `--nonneg a,b` or `--nonneg all` says that they're at least 0.
 - Most contest inequalities take under a second. It gives up after a minute, or after `--time 10m`.
   With no symmetry, degree 6 in four variables or degree 4 in six can take half a minute.
@@ -58,16 +60,36 @@ completes the square (src/completion.stet), and then rounds a numerical solution
 An exact simplex method finds the weights (src/mix.stet).
 
 ## What's proved, and what's tested
-The searches aren't proved. Every answer that they propose is checked on every run, before anything
-is printed, and the program would crash rather than give one that failed. The checks
-(src/check.stet) and the arithmetic beneath them are proved, so for the inequality as it was read:
-- A proof equals the difference between the two sides, for all fractions. (Polynomials that agree on
-  all fractions are the same polynomial.)
-- A proof only adds and multiplies squares, nonnegative variables and weights that aren't negative.
-  So the inequality holds for all fractions that meet the conditions.
-- A counterexample meets the conditions, and the inequality fails there.
-- The outcome is False only if there is such a counterexample, and never for want of a proof.
+**Checked on every run.** The searches aren't proved. Each answer that they propose is checked before
+anything is printed, and the program would crash rather than give one that failed. That the
+variables' names are well formed, with no two alike, is checked on every run too.
 
-Only tested: reading the question, printing the answer and its exit code, the time limit, and how
-often the searches succeed. test/answers.py checks the printed answers with its own parser and
-arithmetic, on known inequalities and random ones.
+**Proved.** The checks (src/check.stet), the arithmetic beneath them and the printing are proved. So
+whenever it answers, this is true of the printed text, for the inequality as it was parsed:
+- The first lines show two sides with the same values as its own, its relation and its conditions.
+  The nonnegative variables are just those that `--nonneg` names.
+- Proved comes with an identity. One side is the difference between the inequality's sides, and the
+  other equals it for all fractions. (Polynomials that agree on all fractions are the same.)
+- That other side has no minus sign and no real variable outside a square. So the inequality holds
+  for all fractions that meet the conditions.
+- False comes with a number for each variable. They meet the conditions, the inequality fails there,
+  and the two values shown are those of its left and right sides.
+- Any other answer is Undecided, and says that the inequality may be true or false.
+- The exit code is 0, 1 or 3, to match. `main` returns 1 in no other case, so never for want of a
+  proof, or of time or memory.
+
+src/statement.stet says this exactly, and src/reading.stet defines what a printed formula means.
+
+**Where the proofs stop.** They begin after the command line and the inequality's text are parsed.
+They don't say that it ever answers, or that it can't crash.
+
+**Only tested.**
+- That the parser reads what you meant, and refuses the rest. It's compared with a model of every
+  spelling that it accepts (src/typing.tests). Words are only refused if src/words.stet lists them.
+- Refusals and their messages, the reason given for Undecided, and fractions being in lowest terms.
+- That the limits on time and memory stop the work. slow/memory.sh, which is run by hand, fills the
+  real 4 GiB, and the other tests use smaller limits.
+- How often the searches succeed.
+
+test/answers.py also rechecks printed answers, first lines included, with its own parser and
+arithmetic. It asks known inequalities and random ones, in the spellings that a coach would use.
