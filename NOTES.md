@@ -22,7 +22,7 @@
 - A function's name (src/words.stet) is refused rather than read as a product, in any case and
   wherever it stands: `sqrt(x)`, `Sqrt x`, `2sqrt2`. Only `ln` and `lg` at the end of a term are
   products, as in `lm + mn + ln`.
-- So are `pi`, common Greek letters such as `alpha`, and words that begin a condition, such as `for`.
+- `pi`, Greek letters such as `alpha`, and words that begin a condition, such as `for`, are refused.
 - `1e-3` and `3e2` are refused, since they may be numbers or products. `3*e2` and `1e - 3` are read.
 - A name after `--nonneg` that isn't in the inequality is refused, since it's probably a slip.
 - An exponent over 1,000,000,000, or parentheses nested 500 deep, are refused.

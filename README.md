@@ -84,8 +84,8 @@ src/statement.stet says this exactly, and src/reading.stet defines what a printe
 They don't say that it ever answers, or that it can't crash.
 
 **Only tested.**
-- That the parser reads what you meant, and refuses the rest. It's compared with a model of every
-  spelling that it accepts (src/typing.tests). Words are only refused if src/words.stet lists them.
+- That the parser reads what you meant, and refuses the rest. It's compared with a model, on
+  generated questions (src/typing.tests). Words are only refused if src/words.stet lists them.
 - Refusals and their messages, the reason given for Undecided, and fractions being in lowest terms.
 - That the limits on time and memory stop the work. slow/memory.sh, which is run by hand, fills the
   real 4 GiB, and the other tests use smaller limits.

@@ -1,7 +1,8 @@
 #!/usr/bin/env python3
 """Checks what the built program prints, with a parser and arithmetic that share nothing with it.
 
-The claims stop at the parsed inequality and the verdict. This covers the text on both sides of them.
+The claims begin at the parsed inequality, and have their own definition of what printed text means.
+This begins at the typed text, and leaves the meaning to Python.
 """
 import ast
 import os
