@@ -100,3 +100,17 @@ test "a condition on an unknown variable is refused" with scenarios {
     "--nonneg names 'c', which isn't a variable of the inequality",
   )
 }
+
+test "a root that's typed as a power is refused, and isn't proved as a half" with scenarios {
+  expect_refusal(
+    "x^1/2<=x --nonneg x",
+    "column 3: this looks like a root, which isn't a polynomial. To divide, leave out the ^1",
+  )
+}
+
+test "a product under a slash is refused, and isn't called false as a factor" with scenarios {
+  expect_refusal(
+    "(a^2+b^2)/2ab>=1 --nonneg a,b",
+    "column 12: this may be part of the divisor. If it isn't, write * before it",
+  )
+}
