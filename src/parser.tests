@@ -1,4 +1,5 @@
-import ./typing { Gap, Name, Sum, Values }
+import ./samples { SmallPositive }
+import ./typing { Atom, Gap, Name, Power, Raised, Sum, Values }
 
 // The value of a left side, where the variables are 2, 3 and 5 in alphabetical order.
 fn value(side: Str) -> Text {
@@ -64,6 +65,30 @@ test "a character that means nothing here is refused, wherever it stands" (
     or stray.is_space()
     or "+-*/^().−·×".contains("{stray}")
   expect is_meaningful or refusal(tokens.join("")) != "accepted"
+}
+
+// Many people write a/2b for a/(2b), and a^1/2 for a root.
+test "a slash is refused if a coach may have meant it to take in more" (
+  before: Sum,
+  name: Name,
+  base: Atom,
+  raised: Raised,
+  divisor: SmallPositive,
+  factor: Power,
+  values: Values,
+  gap: Gap,
+) {
+  var after = factor.typed(values).tokens
+  if after[0][0].is_digit() { after = ["("] + after + [")"] }
+  over: List<Text> = ["/", "{divisor}"]
+  unclear: List<Text> = if each(true, false) {
+    [name.text] + over + after
+  } else {
+    base.typed(values).tokens + [raised.text, "1"] + over
+  }
+
+  side = (before.typed(values).tokens + [each("+", "*")] + unclear).join(gap.text)
+  expect refusal(each("{side} >= 0", "0 <= ({side})^2")) != "accepted"
 }
 
 fn refusal(text: Str) -> Text {

@@ -31,14 +31,14 @@ table Times | text: Str {
   cross     | "×"
 }
 
-table Raised | text: Str {
+pub table Raised | text: Str {
   caret      | "^"
   stars      | "**"
 }
 
 type Hundredths = Int where 0 <= it <= 99
-type Atom = whole(u8) | decimal(u8, Hundredths) | variable(Name) | group(Sum)
-data Power { base: Atom, exponent: (Raised, SmallExponent)? }
+pub type Atom = whole(u8) | decimal(u8, Hundredths) | variable(Name) | group(Sum)
+pub data Power { base: Atom, exponent: (Raised, SmallExponent)? }
 type Step = times(Times, Power) | over(SmallPositive) | over_square(SmallPositive)
 data Term { sign: Sign?, first: Power, steps: List<Step> }
 pub data Sum { first: Term, others: List<(Sign, Term)> }
@@ -62,9 +62,18 @@ pub fn Sum.typed(self, values: Values) -> Typed {
 }
 
 fn Term.typed(self, values: Values) -> Typed {
-  var term = @first.typed(values)
+  var term = @first.typed(values), follows_divisor = false
   for step in @steps {
-    next = step.typed(values)
+    var next = step.typed(values)
+
+    // A coach has to make it plain how far a slash reaches, which a/2b and a^1/2 don't.
+    has_variable = term.tokens.any(token => Name.all.any(name => name.text == token))
+    if follows_divisor and has_variable and next.tokens[0] == "" { next.tokens[0] = "*" }
+    follows_divisor = step is not :times(_, _)
+    if follows_divisor and term.tokens is [.., "^" | "**", "1"] {
+      term.tokens = ["("] + term.tokens + [")"]
+    }
+
     term.tokens += next.tokens
     term.value = term.value.mul(next.value)
   }
@@ -87,13 +96,13 @@ fn Step.typed(self, values: Values) -> Typed {
   }
 }
 
-fn Power.typed(self, values: Values) -> Typed {
+pub fn Power.typed(self, values: Values) -> Typed {
   base = @base.typed(values)
   (raised, exponent) = @exponent else return base
   Typed { tokens: base.tokens + [raised.text, "{exponent}"], value: base.value.pow(exponent) }
 }
 
-fn Atom.typed(self, values: Values) -> Typed {
+pub fn Atom.typed(self, values: Values) -> Typed {
   match self {
     :whole(n) => Typed { tokens: ["{n}"], value: Fraction(n) }
     :decimal(n, hundredths) => Typed {

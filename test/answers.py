@@ -75,8 +75,9 @@ def respelled(question, rng):
         "*": ["", "", " ", "·", " × "], "^": ["^", "**", " ^ "], "-": ["-", "−"],
         ">=": [">=", "≥"], "<=": ["<=", "≤"], " ": ["", " "],
     }
-    # A * before a digit has to stay.
-    return re.sub(r"\*(?!\d)|[<>]=|[-^ ]", lambda token: rng.choice(spellings[token[0]]), question)
+    # A * has to stay before a digit, and after the divisor in (a + b)/2*c.
+    tokens = r"\)/[\d.]+\*|\*(?!\d)|[<>]=|[-^ ]"
+    return re.sub(tokens, lambda token: rng.choice(spellings.get(token[0], [token[0]])), question)
 
 
 def nonneg_options(nonnegative, names, rng):
