@@ -8,6 +8,10 @@
 - Should letters side by side always be a product? We take it that they are, as in `8abc`, except for
   a list of words. So `f(x)` and `erf x` are products, which only the answer's first line shows, and
   the product `abs` has to be written `a*b*s`.
+- Is a fraction of plain numbers always a coefficient, and a whole exponent always complete? We take
+  it that they are, since `1/2ab` and `a^3/3` are so common. So the true `a + 1/4a >= 1` is called
+  False, and `x^3/2` is half of a cube. Refusing them would be safer, but would cost a `*` or
+  parentheses in many ordinary questions.
 
 ## Rules that must always hold
 1. Every proof expands exactly to the difference between the two sides.
@@ -18,6 +22,8 @@
 
 ## Other rules
 - `0^0` is 1, `-a^2` is `-(a^2)`, and `1/2a` is `(1/2)*a`. `a^2^3` and `a 2` are refused.
+- Once a term has a variable, a factor that follows a divisor needs its `*`. So `a/2b` and
+  `(a + b)/2 (c + d)` are refused. So is `^1/`, as in `x^1/2`, which is most likely a root.
 - `**`, `≥`, `≤`, `−`, `·` and `×` are read too. Variables are ASCII letters, and case matters.
 - A function's name (src/words.stet) is refused rather than read as a product, in any case and
   wherever it stands: `sqrt(x)`, `Sqrt x`, `2sqrt2`. Only `ln` and `lg` at the end of a term are

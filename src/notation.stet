@@ -94,9 +94,10 @@ fn added(first: Str, second: Str, layout: Layout) -> Text {
   "{first}{layout.gap}+ {second}"
 }
 
-// Writes a/2 rather than a*1/2.
+// Writes a/2 rather than a*1/2, but never a^1/2, which looks like a root.
 fn multiplied(first: Str, second: Str) -> Text {
-  claim result == first + as_later_factor(second)
+  claim result == first + as_later_factor(second, first)
 
-  if second.starts_with("1/") { "{first}{second[1..]}" } else { "{first}*{second}" }
+  if second.starts_with("1/") and not first.ends_with("^1") { return "{first}{second[1..]}" }
+  "{first}*{second}"
 }

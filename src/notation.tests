@@ -7,15 +7,16 @@ fn rewritten(side: Str) -> Text {
 }
 
 test rewritten {
-  "2ab^2-c"         => "2*a*b^2 - c"
-  "(a+b)^2/3"       => "(a + b)^2/3"
-  "a-(b-c)+(a+b)"   => "a - (b - c) + a + b"
-  "-(-a)^2 - -b"    => "-(-a)^2 - (-b)"
-  "0.5^2 + (a^2)^3" => "(1/2)^2 + (a^2)^3"
-  "a/(-2)"          => "a*(-1/2)"
-  "a*1*b/3/0.4"     => "a*1*b/3*5/2"
-  "a + (-b + c)"    => "a - b + c"
-  "a(b/2)^2(1/3 c)" => "a*(b/2)^2/3*c"
+  "2ab^2-c"          => "2*a*b^2 - c"
+  "(a+b)^2/3"        => "(a + b)^2/3"
+  "a-(b-c)+(a+b)"    => "a - (b - c) + a + b"
+  "-(-a)^2 - -b"     => "-(-a)^2 - (-b)"
+  "0.5^2 + (a^2)^3"  => "(1/2)^2 + (a^2)^3"
+  "(a^1)/2 + a^11/2" => "a^1*1/2 + a^11/2"
+  "a/(-2)"           => "a*(-1/2)"
+  "a*1*b/3/0.4"      => "a*1*b/3*5/2"
+  "a + (-b + c)"     => "a - b + c"
+  "a(b/2)^2(1/3 c)"  => "a*(b/2)^2/3*c"
 }
 
 test "only the outermost sum is spread over lines" {

@@ -87,13 +87,19 @@ fn Parser.read_signed_product(edit self) -> Expression {
 }
 
 fn Parser.read_product(edit self) -> Expression {
+  start = @input.offset()
   var factors: List<Expression> = [@read_power()]
   loop {
     if @eat_any(["*", "·", "×"]) {
       factors.push(@read_power())
     } else if @eat_any(["/"]) {
       factors.push(:number(@read_reciprocal()))
-    } else if @input.skip_to_token() is some(next) and (next == '(' or next.is_letter()) {
+
+      // In 1/2a, the fraction is taken for a coefficient. But a/2b is as likely to be a/(2b).
+      if @is_at_implied_factor() and @has_read_variable(start) {
+        fail @input.error("this may be part of the divisor. If it isn't, write * before it")
+      }
+    } else if @is_at_implied_factor() {
       factors.push(@read_power())
     } else {
       return expression.product_of(factors)
@@ -101,12 +107,21 @@ fn Parser.read_product(edit self) -> Expression {
   }
 }
 
+// Does a factor come next, with no * before it?
+fn Parser.is_at_implied_factor(edit self) -> Bool {
+  @input.skip_to_token() is some(next) and (next == '(' or next.is_letter())
+}
+
+fn Parser.has_read_variable(self, since: Size) -> Bool {
+  not variable_names(@input.text_since(since)).is_empty()
+}
+
 // Reads a divisor, and returns 1 over it.
 fn Parser.read_reciprocal(edit self) -> Fraction {
   _ = @input.skip_to_token()
   start = @input.offset()
   divisor = @read_power()
-  if not variable_names(@input.text_since(start)).is_empty() {
+  if @has_read_variable(start) {
     fail @input.error_at(start, "a polynomial can't divide by a variable, so multiply it out first")
   }
 
@@ -122,6 +137,13 @@ fn Parser.read_power(edit self) -> Expression {
   start = @input.offset()
   number = @input.eat_while(digits).to_int()
   if number is some(whole) and Exponent.of(whole) is some(exponent) and not @input.eat(".") {
+    if exponent == 1 and @input.skip_to_token() is some('/') {
+      fail @input.error_at(
+        start,
+        "this looks like a root, which isn't a polynomial. To divide, leave out the ^1",
+      )
+    }
+
     return :power(base, exponent)
   }
 

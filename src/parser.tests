@@ -17,6 +17,10 @@ test value {
   "+a**3"        => "8"
   "(a+b)(b+c)^2" => "320"
   "1/3 a"        => "2/3"
+  "a/3*b"        => "2"
+  "b + 1/2a"     => "4"
+  "a^2/3"        => "4/3"
+  "(a^1)/3"      => "2/3"
   "a/2/5"        => "1/5"
   "a/(1 - 4)^3"  => "-2/27"
   "0.1a + 1.50"  => "17/10"

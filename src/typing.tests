@@ -32,8 +32,8 @@ table Times | text: Str {
 }
 
 pub table Raised | text: Str {
-  caret      | "^"
-  stars      | "**"
+  caret          | "^"
+  stars          | "**"
 }
 
 type Hundredths = Int where 0 <= it <= 99

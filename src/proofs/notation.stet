@@ -57,8 +57,12 @@ spec fn signed(terms: [u8], layout: Layout) -> [u8] {
     + if terms.starts_with("-") { ['-', ' '] + terms[1..] } else { ['+', ' '] + terms }
 }
 
-spec fn as_later_factor(factors: [u8]) -> [u8] {
-  if factors.starts_with("1/") { factors[1..] } else { ['*'] + factors }
+spec fn as_later_factor(factors: [u8], earlier: [u8]) -> [u8] {
+  if factors.starts_with("1/") and not earlier.ends_with("^1") {
+    factors[1..]
+  } else {
+    ['*'] + factors
+  }
 }
 
 proof fn atom_is_product(text: [u8], expression: Expression, names: [Text]) {
@@ -233,11 +237,11 @@ proof fn terms_regroup(a: Meaning, b: Meaning, text: [u8], setting: Setting) {
   }
 }
 
-proof fn later_factors_read_back(so_far: Meaning, text: [u8], setting: Setting) {
-  claim reading.read_more_factors(so_far, as_later_factor(text), setting)
+proof fn later_factors_read_back(so_far: Meaning, text: [u8], earlier: [u8], setting: Setting) {
+  claim reading.read_more_factors(so_far, as_later_factor(text, earlier), setting)
     == times_read(so_far, reading.read_product(text, setting))
 
-  if text.starts_with("1/") {
+  if text.starts_with("1/") and not earlier.ends_with("^1") {
     prove reading.read_power(text, setting)
       == Read { meaning: reading.number(1, 1), rest: text[1..] }
     factors_regroup(so_far, reading.number(1, 1), text[1..], setting)
@@ -268,22 +272,22 @@ proof fn product_reads_back(
   names: [Text],
 ) {
   require reads_as_product(before, first, names), reads_as_product(after, second, names)
-  claim reads_as_product(before + as_later_factor(after), :product(first, second), names)
+  claim reads_as_product(before + as_later_factor(after, before), :product(first, second), names)
 
   prove every context: Context {
-    is_product_in(context, before + as_later_factor(after), :product(first, second), names)
+    is_product_in(context, before + as_later_factor(after, before), :product(first, second), names)
   } by {
     Context { setting, rest } = context
     (a, b) = (reading.meaning_of(first, setting), reading.meaning_of(second, setting))
     prove is_product_in(
-      Context { setting, rest: as_later_factor(after) + rest },
+      Context { setting, rest: as_later_factor(after, before) + rest },
       before,
       first,
       names,
     )
     prove is_product_in(context, after, second, names)
     prove reading.meaning_of(:product(first, second), setting) == a.times(b)
-    later_factors_read_back(a, after + rest, setting)
+    later_factors_read_back(a, after + rest, before, setting)
     factors_regroup(a, b, rest, setting)
   }
 }
