@@ -114,3 +114,10 @@ test "a product under a slash is refused, and isn't called false as a factor" wi
     "column 12: this may be part of the divisor. If it isn't, write * before it",
   )
 }
+
+test "words around an inequality are refused, and aren't multiplied into it" with scenarios {
+  cure = "looks like a word. For a product, write * between its letters"
+  expect_refusal("'x^3 + 2 >= 3x --nonneg x'", "column 17: nonneg {cure}")
+  expect_refusal("'Prove that a^2 + b^2 >= 2ab'", "column 1: Prove {cure}")
+  expect_refusal("'a^3 + b^3 + c^3 >= 3abc (all positive)'", "column 26: all {cure}")
+}
