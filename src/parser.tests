@@ -46,9 +46,11 @@ test "an inequality means what was typed, however it's spelled" (
   (symbol, relation) =
     each((">=", Relation.at_least), ("≥", :at_least), ("<=", :at_most), ("≤", :at_most))
   tokens = left.tokens + [symbol] + right.tokens
-  inequality = parse(tokens.join(gap.text))
-
   used = Name.all.filter(name => tokens.has(name.text))
+
+  // Letters that only ever stand side by side may be a word, so each is first shown by itself.
+  mention = if gap == :closed { "0{used.map(name => "*{name.text}").join("")}+" } else { "" }
+  inequality = parse(mention + tokens.join(gap.text))
   point = Point.of(used.map(name => values.of(name)))
   expect inequality.names == used.map(name => copy name.text)
   expect inequality.left.evaluate(point).compare(left.value) == 0
@@ -135,6 +137,38 @@ test "a constant, a Greek letter or a condition in words is refused" {
   expect refusal("x^2 + Pi >= 0").starts_with("7: Pi isn't a variable, which is one letter")
   expect refusal("alpha^2 >= 0").starts_with("1: alpha isn't a variable, which is one letter")
   expect refusal("x^3 >= 0 for positive x").starts_with("10: for can't begin a condition")
+}
+
+const wording = """
+  Prove Show that the inequality holds and find all any every real positive nonnegative numbers
+  such are Let suppose then thus also not less than greater least most squared cubed times over plus
+  minus half twice nonneg time help erf sqr det ctg arg frac cdot geq leq tau rho chi infinity
+  """
+
+test "a word is never read as a product, listed or not, wherever it stands" (
+  side: Sum,
+  values: Values,
+  position: u16,
+  gap: Gap,
+) {
+  tokens = side.typed(values).tokens + [">=", "a"]
+  at = Int(position) % (tokens.size + 1)
+  (before, after) = (tokens[..at].join(gap.text), tokens[at..].join(gap.text))
+  for word in wording.words() { expect refusal("{before} {word} {after}") != "accepted" }
+}
+
+test "the products that a contest has are read with no *" {
+  question = each(
+    "abc >= 0",
+    "xyzw + pqr >= ABC",
+    "abc + bcd + cda + dab >= 0",
+    "a^2 + b^2 >= kab",
+    "(ax + by)^2 >= 4axby",
+    "x1x2x3 >= 0",
+    "t^2 + h^2 + a^2 >= that",
+  )
+
+  expect refusal(question) == "accepted"
 }
 
 test "scientific notation is refused, and a variable named e isn't" {
