@@ -5,9 +5,11 @@
   that a proof "expands exactly to the difference", so we take it that it may not. Some true
   inequalities, such as Schur's of degree 3 and Motzkin's, have no other proof, and stay undecided.
 - Are strict inequalities wanted? A mix of squares only shows `>=`, so `>` and `<` are refused.
-- Should letters side by side always be a product? We take it that they are, as in `8abc`, except for
-  a list of words. So `f(x)` and `erf x` are products, which only the answer's first line shows, and
-  the product `abs` has to be written `a*b*s`.
+- Should letters side by side always be a product? We take it that they are, as in `8abc`, unless
+  they look like a word. One or two letters hardly can, so `f(x)`, `tg x` and `mu` are products,
+  which only the answer's first line shows. The product `abs` has to be written `a*b*s`.
+- Should `a2` be refused beside `a`? We take it for another variable. So `a2 + b2 >= 2ab`, which is
+  what pasting from a PDF can give, is called False.
 - Is a fraction of plain numbers always a coefficient, and a whole exponent always complete? We take
   it that they are, since `1/2ab` and `a^3/3` are so common. So the true `a + 1/4a >= 1` is called
   False, and `x^3/2` is half of a cube. Refusing them would be safer, but would cost a `*` or
@@ -29,6 +31,10 @@
   wherever it stands: `sqrt(x)`, `Sqrt x`, `2sqrt2`. Only `ln` and `lg` at the end of a term are
   products, as in `lm + mn + ln`.
 - `pi`, Greek letters such as `alpha`, and words that begin a condition, such as `for`, are refused.
+- Any other run of three or more letters is refused if it brings in more than one letter of its own,
+  as `Prove` and `positive` do. A letter isn't its own if it also stands alone, in a pair, or in a
+  stretch of the alphabet in any order, such as `abc` or `xyzw`. So `a^2 + b^2 >= kab` is read, and
+  `abx >= aby` needs a `*`.
 - `1e-3` and `3e2` are refused, since they may be numbers or products. `3*e2` and `1e - 3` are read.
 - A name after `--nonneg` that isn't in the inequality is refused, since it's probably a slip.
 - An exponent over 1,000,000,000, or parentheses nested 500 deep, are refused.

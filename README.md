@@ -43,8 +43,9 @@ It exits with 0 for Proved, 1 for False, 2 if the question can't be read, and 3 
 - Write two polynomials with `>=` or `<=` between them. They may use `+ - * ^`, parentheses, exact
   decimals and division by a number. The first lines of the answer show how they were read.
 - A variable is a letter and any digits after it. So `2ab` is `2*a*b`, and `x1` is one variable.
-- Words such as `sqrt`, `Sin`, `pi` and `alpha` are refused, and so is `1e-3`. If you do mean a
-  product that's spelled like one, write its `*`. Any other letters are a product, even `f(x)`.
+- Words such as `sqrt`, `pi`, `Prove` and `positive` are refused, and so is `1e-3`. If you do mean a
+  product that looks like one, write its `*`. One or two letters are a product, even `f(x)`.
+- `1/2ab` is half of `ab`, and `x^3/2` is half of `x^3`. `a/2b` and `x^1/2` are refused as unclear.
 - Variables are real, unless `--nonneg a,b` or `--nonneg all` says that they're at least 0.
 - Most contest inequalities take under a second. It gives up after a minute, or after `--time 10m`.
   With no symmetry, degree 6 in four variables or degree 4 in six can take half a minute.
@@ -85,7 +86,8 @@ They don't say that it ever answers, or that it can't crash.
 
 **Only tested.**
 - That the parser reads what you meant, and refuses the rest. It's compared with a model, on
-  generated questions (src/typing.tests). Words are only refused if src/words.stet lists them.
+  generated questions (src/typing.tests). Words are spotted by a list and a rule of thumb
+  (src/words.stet), so a short one can still pass for a product.
 - Refusals and their messages, the reason given for Undecided, and fractions being in lowest terms.
 - That the limits on time and memory stop the work. slow/memory.sh, which is run by hand, fills the
   real 4 GiB, and the other tests use smaller limits.

@@ -8,6 +8,7 @@ import ./inequality { Inequality, Relation }
 import ./words
 
 const digits = ascii_set("0123456789")
+const how_to_multiply = "For a product, write * between its letters"
 
 // Fails with a scan.ParseError. No variable of the result is nonnegative yet.
 pub fn parse(text: Str) -> Inequality {
@@ -18,6 +19,10 @@ pub fn parse(text: Str) -> Inequality {
     right = parser.read_sum()
     if parser.input.skip_to_token() is not none {
       fail parser.input.error("expected an operator or the end")
+    }
+
+    if words.first_unlisted(text) is some(run) {
+      fail parser.input.error_at(run.start, "{run.letters} looks like a word. {how_to_multiply}")
     }
 
     Inequality { names: parser.names, left, relation, right }
@@ -159,9 +164,7 @@ fn Parser.read_atom(edit self) -> Expression {
   }
 
   if words.word_at(@input.rest) is some(word) {
-    fail @input.error(
-      "{word.text} {word.kind.objection}. For a product, write * between its letters"
-    )
+    fail @input.error("{word.text} {word.kind.objection}. {how_to_multiply}")
   }
 
   name = eat_name(edit @input) else fail @input.error("expected a number, a variable or (")

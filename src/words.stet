@@ -1,6 +1,9 @@
 // Spots the words that would otherwise be read as products of variables, as sqrt would be s*q*r*t.
 // A coach who meant the product can write it with a *, but one who meant the word would be given an
 // answer to another question.
+import scan
+
+const alphabet = ascii_set_where(c => c is 'a'..='z' | 'A'..='Z')
 
 pub table Kind | objection: Str {
   function     | "isn't a polynomial"
@@ -10,8 +13,8 @@ pub table Kind | objection: Str {
 
 table spellings(kind: Kind) -> Str {
   :function  => """
-    sqrt cbrt root pow abs sgn sign min max floor ceil mod gcd lcm sin cos tan sec csc cot exp log
-    ln lg sum prod cyc sym
+    sqrt sqr cbrt root pow abs sgn sign min max floor ceil mod gcd lcm sin cos tan sec csc cot exp
+    log ln lg sum prod cyc sym
     """
   :symbol    => "pi phi psi alpha beta gamma delta epsilon theta lambda sigma omega"
   :condition => "for if when where with given"
@@ -37,6 +40,38 @@ pub fn word_at(text: Str) -> Word? {
 fn ends_term(rest: Str) -> Bool {
   next = rest.trim_start()
   next.is_empty() or ["+", "-", "−", ")", "<", ">", "≤", "≥"].any(end => next.starts_with(end))
+}
+
+// Letters that stand side by side, from this offset.
+pub data Run { start: Size, letters: Str }
+
+// No list has every word. What gives the others away is that they bring in letters of their own,
+// while a product's letters are nearly always used elsewhere too. One new letter is let through,
+// for the k of kab.
+pub fn first_unlisted(text: Str) -> Run? {
+  runs = runs_in(text)
+  var variables = Set<u8>()
+  for run in runs {
+    if run.is_plainly_product() { variables.extend(run.letters.bytes) }
+  }
+
+  runs.first_where(run => run.letters.bytes.count(letter => not variables.has(letter)) > 1)
+}
+
+fn runs_in(text: Str) -> List<Run> {
+  var input = scan.new(text), runs = List<Run>()
+  while not input.is_at_end() {
+    run = Run { start: input.offset(), letters: input.eat_while(alphabet) }
+    if run.letters.is_empty() { _ = input.next() } else { runs.push(run) }
+  }
+
+  runs
+}
+
+// It's short, or is a stretch of the alphabet in any order, as abc and xyzw are.
+fn Run.is_plainly_product(self) -> Bool {
+  sorted = @letters.bytes.sorted()
+  sorted.size <= 2 or every at in 1..sorted.size { sorted[at] == sorted[at - 1] + 1 }
 }
 
 // Would the text make the number before it scientific notation, as in 1e-3 or 2E6?
