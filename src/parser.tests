@@ -172,7 +172,7 @@ test "the products that a contest has are read with no *" {
 }
 
 test "scientific notation is refused, and a variable named e isn't" {
-  expect refusal("x^2 >= -{each("1e-3", "1e3", "1E+3", "2e10x")}")
+  expect refusal("x^2 >= -{each("1e-3", "1e−3", "1e3", "1E+3", "2e10x")}")
     == "10: for a power of ten, write 10^3 or 1/10^3. For a product, write * before the e"
   expect refusal(each("2e - 3 >= 2e", "2e-f >= 2*e-3", "e1^2 >= 3 e2")) == "accepted"
 }
