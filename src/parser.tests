@@ -177,6 +177,21 @@ test "scientific notation is refused, and a variable named e isn't" {
   expect refusal(each("2e - 3 >= 2e", "2e-f >= 2*e-3", "e1^2 >= 3 e2")) == "accepted"
 }
 
+// Whatever looks ahead for a sign has to know each of its spellings.
+test "a typeset sign is read and refused just where the plain one is" {
+  pieces: List<Text> = ["", " ", "1", "e", "x", "ln", "/2", "^1", "(x)"]
+  (plain, typeset) = each(("-", "−"), ("*", "·"), ("*", "×"), (">=", "≥"), ("<=", "≤"))
+  end = if plain.ends_with("=") { "" } else { " >= 0" }
+  for first in pieces {
+    for second in pieces {
+      for after in pieces {
+        expect refusal("{first}{second}{typeset}{after}{end}").cut(':').1
+          == refusal("{first}{second}{plain}{after}{end}").cut(':').1
+      }
+    }
+  }
+}
+
 test "a product that's spelled like a function can still be asked" {
   expect refusal(each("s*q*r*t >= 0", "a b s >= 0", "lm + ln + mn >= ln", "(ln)^2 - ln ≥ ln - 1"))
     == "accepted"
