@@ -76,8 +76,6 @@ fn Run.is_plainly_product(self) -> Bool {
 
 // Would the text make the number before it scientific notation, as in 1e-3 or 2E6?
 pub fn is_power_of_ten_at(text: Str) -> Bool {
-  match text.bytes {
-    ['e' | 'E', '0'..='9', ..] | ['e' | 'E', '+' | '-', '0'..='9', ..] => true
-    else => false
-  }
+  exponent = text.strip_prefix("e") else text.strip_prefix("E") else return false
+  ["", "+", "-", "−"].any(sign => exponent.strip_prefix(sign)?.bytes is some(['0'..='9', ..]))
 }
