@@ -77,7 +77,7 @@ whenever it answers, this is true of the printed text, for the inequality as it 
   and the two values shown are those of its left and right sides.
 - Any other answer is Undecided, and says that the inequality may be true or false.
 - The exit code is 0, 1 or 3, to match. `main` returns 1 in no other case, so never for want of a
-  proof, or of time or memory.
+  proof, or of time or memory. An inequality that's refused exits with 2.
 
 src/statement.stet says this exactly, and src/reading.stet defines what a printed formula means.
 
@@ -88,7 +88,7 @@ They don't say that it ever answers, or that it can't crash.
 - That the parser reads what you meant, and refuses the rest. It's compared with a model, on
   generated questions (src/typing.tests). Words are spotted by a list and a rule of thumb
   (src/words.stet), so a short one can still pass for a product.
-- Refusals and their messages, the reason given for Undecided, and fractions being in lowest terms.
+- Refusals' messages, the reason given for Undecided, and fractions being in lowest terms.
 - That the limits on time and memory stop the work. slow/memory.sh, which is run by hand, fills the
   real 4 GiB, and the other tests use smaller limits.
 - How often the searches succeed.

@@ -111,8 +111,14 @@ fn main() -> u8 {
       and statement.is_right(result, text[..text.size - 1], inequality)
   }
 
-  // No other way of ending is reported as False.
+  // The question is the one on the command line.
+  claim before read_within(_, given) {
+    any cli.read<Options>(_) returned typed { identical(given, typed) }
+  }
+
+  // No other way of ending is reported as False, and a refusal isn't reported as anything else.
   claim if result == 1 { read_within returned _ }
+  claim if read_within failed _ { result == 2 }
 
   options = cli.read<Options>("polyproof") catch e { return cli.report(e) }
   answer = run(options, max_memory_bytes) catch refusal {
