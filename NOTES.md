@@ -7,13 +7,21 @@
 - Are strict inequalities wanted? A mix of squares only shows `>=`, so `>` and `<` are refused.
 - Should letters side by side always be a product? We take it that they are, as in `8abc`, unless
   they look like a word. One or two letters hardly can, so `f(x)`, `tg x` and `mu` are products,
-  which only the answer's first line shows. The product `abs` has to be written `a*b*s`.
+  which only the answer's first line shows. So is `any`, where a and y are variables. The product
+  `abs` has to be written `a*b*s`.
 - Should `a2` be refused beside `a`? We take it for another variable. So `a2 + b2 >= 2ab`, which is
   what pasting from a PDF can give, is called False.
 - Is a fraction of plain numbers always a coefficient, and a whole exponent always complete? We take
   it that they are, since `1/2ab` and `a^3/3` are so common. So the true `a + 1/4a >= 1` is called
   False, and `x^3/2` is half of a cube. Refusing them would be safer, but would cost a `*` or
   parentheses in many ordinary questions.
+- Should the search reach high degrees, such as a contest's year? It multiplies everything out and
+  considers every monomial, so `x^2026 + 1 >= x` runs out of memory, and even
+  `(a - b)^20 + (b - c)^20 + (c - a)^20 >= 0` stays undecided. We take it that an admission will do.
+  Reaching them needs another kind of search.
+- Does `--time` have to bound the whole run? It bounds reading and searching, each by itself, but
+  not writing out an Undecided answer. That only shows with a divisor of millions of digits:
+  `x/2^200000000 >= 0` takes about 20 s with `--time 1s`.
 
 ## Rules that must always hold
 1. Every proof expands exactly to the difference between the two sides.
@@ -38,7 +46,7 @@
 - `1e-3` and `3e2` are refused, since they may be numbers or products. `3*e2` and `1e - 3` are read.
 - A name after `--nonneg` that isn't in the inequality is refused, since it's probably a slip.
 - An exponent over 1,000,000,000, or parentheses nested 500 deep, are refused.
-- A degree that grows past 1,000,000,000 as it's multiplied out leaves the inequality undecided. So
-  does running out of processor time or of 4 GiB of memory, and then the runtime also notes on
-  standard error where it stopped.
+- Degrees that add up to over 1,000,000,000, across all the terms of the inequality and its proof,
+  leave it undecided. So does running out of processor time or of 4 GiB of memory, and then the
+  runtime also notes on standard error where it stopped.
 - The same question gets the same answer every time, unless a limit on time or memory cuts it short.

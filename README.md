@@ -52,6 +52,8 @@ It exits with 0 for Proved, 1 for False, 2 if the question can't be read, and 3 
 - Some true inequalities aren't a mix of squares, such as Motzkin's above and Schur's of degree 3.
   Try multiplying both sides by something positive: `(x^2 + y^2 + 1)` settles Motzkin's, and
   `(a + b + c)` settles Schur's.
+- Undecided doesn't mean that there's no such mix. The search misses some, above all at high
+  degrees, as with `(1 + x)^30 >= 1 + 30x` and `x^2026 + y^2026 + 1 >= 0`.
 
 ## How it searches
 It tries small fractions (src/grid.stet), and then walks downhill and rounds (src/descent.stet).
@@ -71,8 +73,8 @@ whenever it answers, this is true of the printed text, for the inequality as it 
   The nonnegative variables are just those that `--nonneg` names.
 - Proved comes with an identity. One side is the difference between the inequality's sides, and the
   other equals it for all fractions. (Polynomials that agree on all fractions are the same.)
-- That other side has no minus sign and no real variable outside a square. So the inequality holds
-  for all fractions that meet the conditions.
+- Outside its squares, that other side has no minus sign, and only nonnegative variables. So the
+  inequality holds for all fractions that meet the conditions.
 - False comes with a number for each variable. They meet the conditions, the inequality fails there,
   and the two values shown are those of its left and right sides.
 - Any other answer is Undecided, and says that the inequality may be true or false.
