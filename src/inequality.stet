@@ -6,12 +6,22 @@ pub table Relation | symbol: Str {
   at_most          | "<="
 }
 
+pub table Comparison | symbol: Str {
+  at_least           | ">="
+  at_most            | "<="
+  equal              | "="
+}
+
+// One neighbouring pair of what follows a --given.
+pub data Condition { left: Expression, comparison: Comparison, right: Expression }
+
 pub data Inequality {
   names: Names,
   left: Expression,
   relation: Relation,
   right: Expression,
   nonnegative: List<Size> = [],  // the variables that are at least 0
+  given: List<Condition> = [],
 }
 
 pub spec fn Inequality.conditions_hold_at(self, point: Point) -> Bool {

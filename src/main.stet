@@ -40,7 +40,7 @@ fn read_inequality(options: Options) -> Inequality {
   }
 
   var inequality = parser.parse(options.inequality.text()) catch e {
-    fail Refusal { message: "{position(e)}: {e.message}" }
+    fail Refusal { message: "{position(e.error)}: {e.error.message}" }
   }
 
   inequality.nonnegative = conditions.read(options.nonneg, inequality.names) catch e {

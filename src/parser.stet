@@ -4,31 +4,67 @@ import scan { Scanner }
 import system
 import ./expression { Exponent, Expression, Point }
 import ./fraction { Fraction }
-import ./inequality { Inequality, Relation }
+import ./inequality { Comparison, Condition, Inequality, Relation }
 import ./words
 
 const digits = ascii_set("0123456789")
 const how_to_multiply = "For a product, write * between its letters"
 
-// Fails with a scan.ParseError. No variable of the result is nonnegative yet.
-pub fn parse(text: Str) -> Inequality {
-  var parser = Parser { input: scan.new(text), names: variable_names(text) }
-  {
-    left = parser.read_sum()
-    relation = parser.read_relation()
-    right = parser.read_sum()
-    if parser.input.skip_to_token() is not none {
-      fail parser.input.error("expected an operator or the end")
-    }
+// `given` is the position of the text that's at fault, or none if it's the inequality.
+pub data Unreadable { given: Size?, error: scan.ParseError }
 
-    if words.first_unlisted(text) is some(run) {
-      fail parser.input.error_at(run.start, "{run.letters} looks like a word. {how_to_multiply}")
-    }
-
-    Inequality { names: parser.names, left, relation, right }
-  } catch TooDeep {} {
-    fail parser.input.error("the parentheses are nested too deeply")
+// Reads an inequality and its chains of conditions. No variable of the result is nonnegative yet.
+pub fn parse(text: Str, given: [Text] = []) -> Inequality {
+  question = "{text} {given.join(" ")}"
+  names = variable_names(question)
+  var inequality = read_inequality(text, names) catch error {
+    fail Unreadable { given: none, error }
   }
+
+  for at, chain in given {
+    inequality.given += read_chain(chain, names) catch error {
+      fail Unreadable { given: at, error }
+    }
+  }
+
+  letters = words.letters_of_products(question)
+  if word_error(text, letters) is some(error) { fail Unreadable { given: none, error } }
+  for at, chain in given {
+    if word_error(chain, letters) is some(error) { fail Unreadable { given: at, error } }
+  }
+
+  inequality
+}
+
+fn read_inequality(text: Str, names: [Text]) -> Inequality {
+  var parser = Parser { input: scan.new(text), names }
+  left = parser.read_side()
+  relation = parser.read_relation()
+  right = parser.read_side()
+  if parser.input.skip_to_token() is not none {
+    fail parser.input.error("expected an operator or the end")
+  }
+
+  Inequality { names: parser.names, left, relation, right }
+}
+
+// Returns a condition for each neighbouring pair, and at least one.
+fn read_chain(text: Str, names: [Text]) -> List<Condition> {
+  var parser = Parser { input: scan.new(text), names }, conditions = List<Condition>()
+  var left = parser.read_side()
+  while conditions.is_empty() or parser.input.skip_to_token() is not none {
+    comparison = parser.read_comparison()
+    right = parser.read_side()
+    conditions.push(Condition { left, comparison, right })
+    left = right
+  }
+
+  conditions
+}
+
+fn word_error(text: Str, letters: Set<u8>) -> scan.ParseError? {
+  run = try words.first_unlisted(text, letters)
+  scan.new(text).error_at(run.start, "{run.letters} looks like a word. {how_to_multiply}")
 }
 
 // A name is a letter and any digits after it, so "ab" is two names and "x12" is one.
@@ -68,6 +104,21 @@ fn Parser.read_relation(edit self) -> Relation {
   }
 
   fail @input.error("expected an operator, >= or <=")
+}
+
+fn Parser.read_comparison(edit self) -> Comparison {
+  if @eat_any([">=", "≥"]) { return :at_least }
+  if @eat_any(["<=", "≤"]) { return :at_most }
+  if @eat_any(["="]) { return :equal }
+  if @input.peek() is some('>' | '<') {
+    fail @input.error("a condition can't be strict, so write >= or <=")
+  }
+
+  fail @input.error("expected an operator, =, >= or <=")
+}
+
+fn Parser.read_side(edit self) -> Expression {
+  @read_sum() catch TooDeep {} { fail @input.error("the parentheses are nested too deeply") }
 }
 
 fn Parser.read_sum(edit self) -> Expression {

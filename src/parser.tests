@@ -98,7 +98,7 @@ test "a slash is refused if a coach may have meant it to take in more" (
 }
 
 fn refusal(text: Str) -> Text {
-  _ = parse(text) catch e { return "{e.column}: {e.message}" }
+  _ = parse(text) catch e { return "{e.error.column}: {e.error.message}" }
   "accepted"
 }
 
@@ -211,4 +211,79 @@ test "damaged input is read or refused, and never panics" (position: u8, replace
   text = "1.5(a + b1)^2/3 - c >= -2ab"
   at = Int(position) % text.size
   expect refusal(text[..at] + replacement + text[at + 1..]).size > 0
+}
+
+test "conditions mean what was typed, a pair at a time and in order" (
+  chains: List<[Sum; 3]>,
+  signs: [Comparison; 2],
+  values: Values,
+) {
+  sides = chains.map(chain => chain.map(side => side.typed(values)))
+  spellings: [Str; 3] = each([">=", "<=", "="], ["≥", "≤", "="])
+  texts = sides.map(chain => {
+    (
+      chain[0].tokens
+        + [spellings[Int(signs[0])]]
+        + chain[1].tokens
+        + [spellings[Int(signs[1])]]
+        + chain[2].tokens
+    ).join(" ")
+  })
+
+  used = Name.all.filter(name => {
+    name == :bare or sides.any(chain => chain.any(side => side.tokens.has(name.text)))
+  })
+
+  inequality = parse("x >= 0", texts)
+  point = Point.of(used.map(name => values.of(name)))
+  expect inequality.names == used.map(name => copy name.text)
+  expect inequality.given.size == 2 * chains.size
+  for at, condition in inequality.given {
+    expect condition.comparison == signs[at % 2]
+    expect condition.left.evaluate(point).compare(sides[at / 2][at % 2].value) == 0
+    expect condition.right.evaluate(point).compare(sides[at / 2][at % 2 + 1].value) == 0
+  }
+}
+
+// Why it's refused as the second of three conditions.
+fn condition_refusal(text: Str) -> Text {
+  _ = parse("a >= b", ["a >= 0", text, "b >= 0"]) catch e {
+    expect e.given == 1
+    return "{e.error.column}: {e.error.message}"
+  }
+
+  "accepted"
+}
+
+test condition_refusal {
+  "lm + mn + ln = 1" => "accepted"
+  "1 = 2"            => "accepted"
+  ""                 => "1: expected a number, a variable or ("
+  "a + b"            => "6: expected an operator, =, >= or <="
+  "a > b"            => "3: a condition can't be strict, so write >= or <="
+  "0 <= a < 1"       => "8: a condition can't be strict, so write >= or <="
+  "a = b ="          => "8: expected a number, a variable or ("
+  "a == b"           => "4: expected a number, a variable or ("
+  "a => b"           => "4: expected a number, a variable or ("
+  "a != b"           => "3: expected an operator, =, >= or <="
+  "a = 1, b = 2"     => "6: expected an operator, =, >= or <="
+  "1/a = b"          => "3: a polynomial can't divide by a variable, so multiply it out first"
+  "a/2b = 1"         => "4: this may be part of the divisor. If it isn't, write * before it"
+  "a = 1 and b = 2"  => "7: and looks like a word. For a product, write * between its letters"
+}
+
+test "deep nesting is refused in a condition too" {
+  expect condition_refusal("(".repeat(5000)).ends_with("the parentheses are nested too deeply")
+}
+
+test "whether letters look like a word is judged over the whole question" {
+  expect parse("abx >= aby", ["x >= y", "ab = 1"]).names == ["a", "b", "x", "y"]
+  expect parse("a + x >= y", ["axy = 1"]).names == ["a", "x", "y"]
+  expect parse("a >= 0", ["axy = 1", "x = y"]).names == ["a", "x", "y"]
+  expect parse("a >= 0", ["axy = 1"]) fails Unreadable { given: some(0), .. }
+  expect parse("axy >= 0", ["a = 1"]) fails Unreadable { given: none, .. }
+}
+
+test "one text's last letter doesn't run into the next text" {
+  expect parse("1 >= x", ["2 >= y", "3 = z"]).names == ["x", "y", "z"]
 }

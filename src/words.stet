@@ -39,7 +39,7 @@ pub fn word_at(text: Str) -> Word? {
 
 fn ends_term(rest: Str) -> Bool {
   next = rest.trim_start()
-  next.is_empty() or ["+", "-", "−", ")", "<", ">", "≤", "≥"].any(end => next.starts_with(end))
+  next.is_empty() or ["+", "-", "−", ")", "=", "<", ">", "≤", "≥"].any(end => next.starts_with(end))
 }
 
 // Letters that stand side by side, from this offset.
@@ -48,14 +48,18 @@ pub data Run { start: Size, letters: Str }
 // No list has every word. What gives the others away is that they bring in letters of their own,
 // while a product's letters are nearly always used elsewhere too. One new letter is let through,
 // for the k of kab.
-pub fn first_unlisted(text: Str) -> Run? {
-  runs = runs_in(text)
+pub fn first_unlisted(text: Str, variables: Set<u8>) -> Run? {
+  runs_in(text).first_where(run => run.letters.bytes.count(letter => not variables.has(letter)) > 1)
+}
+
+// Returns the letters that are plainly variables somewhere in the question.
+pub fn letters_of_products(question: Str) -> Set<u8> {
   var variables = Set<u8>()
-  for run in runs {
+  for run in runs_in(question) {
     if run.is_plainly_product() { variables.extend(run.letters.bytes) }
   }
 
-  runs.first_where(run => run.letters.bytes.count(letter => not variables.has(letter)) > 1)
+  variables
 }
 
 fn runs_in(text: Str) -> List<Run> {
