@@ -1,7 +1,7 @@
 // The searches only propose answers. These checks decide whether one may be given.
 import ./expansion
 import ./expression { Expression, Point }
-import ./inequality { Inequality }
+import ./inequality { Condition, Inequality }
 
 // A positive mix adds and multiplies squares, nonnegative variables and nonnegative numbers.
 pub spec fn is_positive_mix(mix: Expression, nonnegative: [Size]) -> Bool {
@@ -82,6 +82,19 @@ proof fn positive_mix_is_nonnegative(inequality: Inequality, mix: Expression, po
 pub fn accepts_counterexample(inequality: Inequality, point: Point) -> Bool {
   claim result == is_counterexample(inequality, point)
 
+  meets_conditions(inequality, point) and inequality.difference().evaluate(point).is_negative()
+}
+
+pub fn meets_conditions(inequality: Inequality, point: Point) -> Bool {
+  claim result == inequality.conditions_hold_at(point)
+
   not inequality.nonnegative.any(variable => point.coordinate(variable).is_negative())
-    and inequality.difference().evaluate(point).is_negative()
+    and inequality.given.all(condition => meets(condition, point))
+}
+
+fn meets(condition: Condition, point: Point) -> Bool {
+  claim result == condition.holds_at(point)
+
+  gap = condition.gap().evaluate(point)
+  if condition.comparison == :equal { gap.numerator.is_zero() } else { not gap.is_negative() }
 }

@@ -31,3 +31,17 @@ test breaks {
   "a >= b", "b", -1, 0 => true
   "a >= b", "a", -1, 0 => false
 }
+
+// Is a = 1/2, b = 2/3 a counterexample to a >= b?
+fn breaks_given(given: Str) -> Bool {
+  accepts_counterexample(asked("a >= b", "", given), Point.of([Fraction(1, 2), Fraction(2, 3)]))
+}
+
+test breaks_given {
+  "3ab = 1"                         => true
+  "3ab = 1.00000000000000000000001" => false
+  "3ab = 0.99999999999999999999999" => false
+  "1/2 <= a <= 1/2; b >= 2/3"       => true
+  "0 <= a <= 1/3"                   => false
+  "a <= b; b >= 1"                  => false
+}

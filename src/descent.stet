@@ -6,6 +6,7 @@ import ./expansion
 import ./expression { Expression, Point }
 import ./fraction { Fraction }
 import ./problem { Problem }
+import ./region { Region }
 import ./rounding
 
 const max_walks = 60
@@ -18,6 +19,7 @@ const spreads: List<F64> = [1.0, 1.0, 3.0, 10.0, 30.0]
 pub fn search(problem: Problem) -> Point? {
   estimator = Estimator(problem.target)
   target = expansion.to_expression(problem.target)
+  region = Region.of(problem)
   affordable = max_terms_estimated / steps_per_walk / (problem.target.terms.size + 1)
   var rng = random.new(1)
   for walk in 0..min(max_walks, affordable + 1) {
@@ -30,7 +32,8 @@ pub fn search(problem: Problem) -> Point? {
 
     lowest = walk_down(estimator, signs.map(sign => sign * (spread * rng.normal()).exp()), edit rng)
     if estimator.relative_value(lowest) > estimate.noise { continue }
-    if simplest_failure(target, rescaled(problem, lowest)) is some(point) { return point }
+    point = simplest_failure(target, rescaled(problem, lowest)) else continue
+    if region.has(point) { return point }
   }
 
   none

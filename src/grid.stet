@@ -5,6 +5,7 @@ import ./expansion
 import ./expression { Expression, Point }
 import ./fraction { Fraction }
 import ./problem { Problem }
+import ./region { Region }
 
 // A fraction's *height* is the larger of its numerator and its denominator.
 const max_height = 20
@@ -18,6 +19,7 @@ fn Small.height(self) -> Int { max(@top.abs(), @bottom) }
 pub data Findings {
   counterexample: Point? = none,
   zeros: List<Point> = [],  // where the two sides are equal
+  example: Point? = none,   // the first point that met the conditions
 }
 
 // Tries every point of each height for as long as there's time for them all, and then a sample.
@@ -25,6 +27,7 @@ pub fn search(problem: Problem) -> Findings {
   var survey = Survey {
     estimator: Estimator(problem.target),
     target: expansion.to_expression(problem.target),
+    region: Region.of(problem),
   }
 
   budget = min(max_points, max_terms_estimated / (problem.target.terms.size + 1))
@@ -44,7 +47,11 @@ pub fn search(problem: Problem) -> Findings {
     survey.try_point(choices[round % max_height].map(list => list[rng.below(list.size)]))
   }
 
-  Findings { counterexample: survey.counterexample, zeros: survey.zeros.keys() }
+  Findings {
+    counterexample: survey.counterexample,
+    zeros: survey.zeros.keys(),
+    example: survey.example,
+  }
 }
 
 fn choices_up_to(height: Int, problem: Problem) -> List<List<Small>> {
@@ -67,7 +74,9 @@ fn fractions_up_to(height: Int, is_nonnegative: Bool) -> List<Small> {
 type Survey {
   estimator: Estimator,
   target: Expression,
+  region: Region,
   counterexample: Point? = none,
+  example: Point? = none,
   zeros: Set<Point> = Set(),
 }
 
@@ -90,10 +99,12 @@ fn Survey.try_all(edit self, choices: [List<Small>], height: Int) {
 
 fn Survey.try_point(edit self, values: [Small]) {
   if @counterexample is not none { return }
-  rough = @estimator.relative_value(values.map(value => F64(value.top) / F64(value.bottom)))
-  if rough > estimate.noise { return }
+  rough = values.map(value => F64(value.top) / F64(value.bottom))
+  if not @region.may_have(rough) { return }
+  if @example is not none and @estimator.relative_value(rough) > estimate.noise { return }
   point = Point.of(values.map(value => Fraction(value.top, value.bottom)))
-  if @zeros.has(point) { return }
+  if @zeros.has(point) or not @region.has(point) { return }
+  if @example is none { @example = point }
   sign = @target.evaluate(point).sign()
   if sign < 0 { @counterexample = point } else if sign == 0 { @zeros.add(point) }
 }

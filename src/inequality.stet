@@ -15,6 +15,33 @@ pub table Comparison | symbol: Str {
 // One neighbouring pair of what follows a --given.
 pub data Condition { left: Expression, comparison: Comparison, right: Expression }
 
+pub spec fn Condition.holds_at(self, point: Point) -> Bool {
+  left = @left.value_at(point)
+  right = @right.value_at(point)
+  match @comparison {
+    :at_least => left.top * right.bottom >= right.top * left.bottom
+    :at_most => left.top * right.bottom <= right.top * left.bottom
+    :equal => left.top * right.bottom == right.top * left.bottom
+  }
+}
+
+// The greater side minus the lesser, or an equation's left minus its right.
+pub fn Condition.gap(self) -> Expression {
+  claim every point: Point {
+    @holds_at(point)
+      == if @comparison == :equal {
+        result.value_at(point).top == 0
+      } else {
+        result.value_at(point).top >= 0
+      }
+  }
+
+  match @comparison {
+    :at_least | :equal => :sum(@left, :negated(@right))
+    :at_most => :sum(@right, :negated(@left))
+  }
+}
+
 pub data Inequality {
   names: Names,
   left: Expression,
@@ -25,7 +52,8 @@ pub data Inequality {
 }
 
 pub spec fn Inequality.conditions_hold_at(self, point: Point) -> Bool {
-  every variable in @nonnegative { point.numerator_of(variable) >= 0 }
+  (every variable in @nonnegative { point.numerator_of(variable) >= 0 })
+    and every condition in @given { condition.holds_at(point) }
 }
 
 pub spec fn Inequality.holds_at(self, point: Point) -> Bool {

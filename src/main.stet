@@ -1,4 +1,4 @@
-// polyproof INEQUALITY [--nonneg NAMES] [--time DURATION]
+// polyproof INEQUALITY [--nonneg NAMES] [--given CONDITION]... [--time DURATION]
 import cli
 import io
 import scan
@@ -16,31 +16,38 @@ const max_memory_bytes = 4 << 30
 // Proves a polynomial inequality, such as "a^2 + b^2 >= 2ab", or finds numbers that break it.
 // Exits with 0 if it's proved, 1 if it's false, 2 if it can't be read and 3 if it's undecided.
 data Options {
-  inequality: cli.AnyText,  // two polynomials, with >= or <= between them
-  nonneg: List<Text>,       // the variables that are at least 0, as in a,b,c, or all
-  time: TimeLimit = 1m,     // how long to search, as in 10s or 5m
+  inequality: cli.AnyText,   // two polynomials, with >= or <= between them
+  nonneg: List<Text>,        // the variables that are at least 0, as in a,b,c, or all
+  given: List<cli.AnyText>,  // a condition, such as "a + b = 1" or "-1 <= x <= 1"
+  time: TimeLimit = 1m,      // how long to search, as in 10s or 5m
 }
 
 type TimeLimit = Duration where it >= 100ms, "has to be at least 100ms"
 
-Options is cli.Cli { inequality as "INEQUALITY", nonneg as "--nonneg NAMES" }
+Options is cli.Cli {
+  inequality as "INEQUALITY", nonneg as "--nonneg NAMES", given as "--given CONDITION"
+}
+
+fn Options.chains(self) -> List<Text> { @given.map(chain => chain.text()) }
 
 type Refusal { message: Text }
 type Exhausted = time | memory
 
-// The inequality is the one that was parsed, and its conditions are just those after --nonneg.
+// The inequality is the one that was parsed, with the conditions after --given. Its nonnegative
+// variables are just those after --nonneg.
 spec fn is_asked(inequality: Inequality, parsed: Inequality, nonneg: [Text]) -> Bool {
   inequality == Inequality { ..parsed, nonnegative: inequality.nonnegative }
     and conditions.are_stated(inequality.nonnegative, nonneg, parsed.names)
 }
 
 fn read_inequality(options: Options) -> Inequality {
-  claim if succeeds and parser.parse(options.inequality.text()) returns parsed {
+  claim if succeeds and parser.parse(options.inequality.text(), options.chains()) returns parsed {
     is_asked(result, parsed, options.nonneg)
   }
 
-  var inequality = parser.parse(options.inequality.text()) catch e {
-    fail Refusal { message: "{position(e.error)}: {e.error.message}" }
+  var inequality = parser.parse(options.inequality.text(), options.chains()) catch e {
+    source = if e.given is some(at) { "{given_name(options, at)}, " } else { "" }
+    fail Refusal { message: "{source}{position(e.error)}: {e.error.message}" }
   }
 
   inequality.nonnegative = conditions.read(options.nonneg, inequality.names) catch e {
@@ -48,6 +55,10 @@ fn read_inequality(options: Options) -> Inequality {
   }
 
   inequality
+}
+
+fn given_name(options: Options, at: Size) -> Text {
+  "--given number {at + 1}, '{options.given[at].text()}'"
 }
 
 fn position(error: scan.ParseError) -> Text {
@@ -69,8 +80,17 @@ fn limited<R: Copy + Owned, E: Copy>(
 }
 
 fn read_within(limits: tasks.Limits, options: Options) -> Inequality {
-  claim if succeeds and parser.parse(options.inequality.text()) returns parsed {
+  claim if succeeds and parser.parse(options.inequality.text(), options.chains()) returns parsed {
     is_asked(result, parsed, options.nonneg)
+  }
+
+  // Each condition is first tried alone, just to tell which one has a number that's too large.
+  for at, chain in options.chains() {
+    limited(limits, () => {
+      _ = parser.parse("0 >= 0", [chain]) catch _ {}
+    }) catch Exhausted(_) {
+      fail Refusal { message: "{given_name(options, at)}: a number is too large to work out" }
+    }
   }
 
   limited(limits, () => read_inequality(options)) catch Exhausted(_) {

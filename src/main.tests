@@ -121,3 +121,91 @@ test "words around an inequality are refused, and aren't multiplied into it" wit
   expect_refusal("'Prove that a^2 + b^2 >= 2ab'", "column 1: Prove {cure}")
   expect_refusal("'a^3 + b^3 + c^3 >= 3abc (all positive)'", "column 26: all {cure}")
 }
+
+test "a counterexample meets the conditions, which are repeated in order" with scenarios {
+  expect_answer("a^2+b^2<=4 --given a+b=3 --given a-b=1", 1, """
+    False: a^2 + b^2 <= 4
+    for all real a, b
+    given a + b = 3
+    given a - b = 1
+
+    At a = 2, b = 1
+      left side  = 5
+      right side = 4
+    """)
+}
+
+test "a variable that's only in a condition is a variable too" with scenarios {
+  expect_answer("ab>=1/4 --nonneg {each("all", "a,b,c")} --given a=b=c --given a+b+c=1", 1, """
+    False: a*b >= 1/4
+    for all a, b, c >= 0
+    given a = b
+    given b = c
+    given a + b + c = 1
+
+    At a = 1/3, b = 1/3, c = 1/3
+      left side  = 1/9
+      right side = 1/4
+    """)
+}
+
+test "a chain is a condition for each pair, and may begin with a minus sign" with scenarios {
+  expect_answer("x>=4 --given '-1 <= x ≤ 5' --given x^2=9", 1, """
+    False: x >= 4
+    for all real x
+    given -1 <= x
+    given x <= 5
+    given x^2 = 9
+
+    At x = 3
+      left side  = 3
+      right side = 4
+    """)
+}
+
+test "an inequality that fails only at irrational numbers is undecided" with scenarios {
+  expect_answer("x<=1 --given x^2=2", 3, """
+    Undecided: x <= 1
+    for all real x
+    given x^2 = 2
+
+    Found neither a proof nor a counterexample. It may be true, or it may be false.
+    """)
+}
+
+test "a proof ends by saying whether any numbers meet the conditions" with scenarios {
+  (condition, ending) = each(
+    ("x >= 2", "The conditions hold at x = 2"),
+    ("x^2 = -1", "Found no numbers that meet the conditions. Check that some do."),
+  )
+
+  expect_answer("x^2>=0 --given '{condition}'", 0, """
+    Proved: x^2 >= 0
+    for all real x
+    given {condition}
+
+    x^2 - 0
+      = x^2
+
+    {ending}
+    """)
+}
+
+test "conditions with no variables just hold" with scenarios {
+  expect_answer("2>=1 --given 1=1", 0, """
+    Proved: 2 >= 1
+    given 1 = 1
+
+    2 - 1
+      = 1
+
+    The conditions hold.
+    """)
+}
+
+test "a condition that's refused is named" with scenarios {
+  expect_refusal(
+    "a^2>=b^2 --given 'b >= 0' --given 'a > b'",
+    "--given number 2, 'a > b', column 3: a condition can't be strict, so write >= or <=",
+  )
+}

@@ -1,23 +1,52 @@
 // The form of an inequality that the searches work on.
 import big { Integer }
 import ./expansion
-import ./inequality { Inequality }
+import ./expression { Expression }
+import ./fraction { Fraction }
+import ./inequality { Condition, Inequality }
 import ./polynomial { Polynomial }
+
+// A condition's gap. The polynomial has no common factor, and is `written` times a positive scale.
+pub data Gap { polynomial: Polynomial, written: Expression, scale: Fraction }
+
+// Returns none if the gap is 0 everywhere, so that the condition says nothing.
+fn Gap.of(condition: Condition) -> Gap? {
+  written = condition.gap()
+  expanded = expansion.multiply_out(written)
+  highest = try expanded.polynomial.terms.last()
+  polynomial = expanded.polynomial.primitive().scaled(Integer.from_int(highest.coefficient.sign()))
+  scale = Fraction {
+    numerator: expanded.divisor.mul(polynomial.coefficient(highest.monomial).abs()),
+    denominator: highest.coefficient.abs(),
+  }
+
+  Gap { polynomial, written, scale: scale.reduced() }
+}
 
 // Is `target` at least 0? It's the inequality's difference times `divisor`, which is positive.
 pub data Problem {
   target: Polynomial,
   divisor: Integer,
   is_nonnegative: List<Bool>,  // for each variable
+  bounds: List<Gap> = [],      // these are at least 0, and no two are alike
+  equations: List<Gap> = [],   // these are 0
 }
 
 pub fn Problem.of(inequality: Inequality) -> Problem {
   expanded = expansion.multiply_out(inequality.difference())
-  Problem {
+  var problem = Problem {
     target: expanded.polynomial,
     divisor: expanded.divisor,
     is_nonnegative: List.filled_by(inequality.names.size, at => inequality.nonnegative.has(at)),
   }
+
+  for condition in inequality.given {
+    gap = Gap.of(condition) else continue
+    edit gaps = if condition.comparison == :equal { problem.equations } else { problem.bounds }
+    if not gaps.any(other => other.polynomial == gap.polynomial) { gaps.push(gap) }
+  }
+
+  problem
 }
 
 pub fn Problem.variable_count(self) -> Size { @is_nonnegative.size }

@@ -2,7 +2,7 @@
 import ./check
 import ./expression { Expression, Names, Point, Ratio }
 import ./fraction { Fraction }
-import ./inequality { Inequality }
+import ./inequality { Condition, Inequality }
 import ./notation
 import ./solver { Verdict }
 import ./statement
@@ -27,7 +27,9 @@ pub fn answer(inequality: Inequality) -> Report {
   claim if succeeds { result.is_right(inequality) }
 
   match solver.decide(inequality) {
-    :proved(mix) => report(:proved, inequality, identity(inequality, mix))
+    :proved(mix, example) => {
+      report(:proved, inequality, identity(inequality, mix) + ending(inequality, example))
+    }
     :refuted(point) => report(:refuted, inequality, counterexample(inequality, point))
     :undecided => undecided(inequality, "Found neither a proof nor a counterexample.")
   }
@@ -52,7 +54,16 @@ fn question(inequality: Inequality) -> Text {
 
   left = notation.write(inequality.left, inequality.names)
   right = notation.write(inequality.right, inequality.names)
-  "{left} {inequality.relation.symbol} {right}{conditions(inequality)}"
+  given = inequality.given.map(condition => given_line(condition, inequality.names))
+  "{left} {inequality.relation.symbol} {right}{conditions(inequality)}{given.join("")}"
+}
+
+fn given_line(condition: Condition, names: Names) -> Text {
+  claim statement.repeats_condition(result, condition, names)
+
+  left = notation.write(condition.left, names)
+  right = notation.write(condition.right, names)
+  "\ngiven {left} {condition.comparison.symbol} {right}"
 }
 
 fn conditions(inequality: Inequality) -> Text {
@@ -84,6 +95,17 @@ fn identity(inequality: Inequality, mix: Expression) -> Text {
   "{difference}\n  = {squares}"
 }
 
+// Impossible conditions make anything true, so a proof says whether these are known to be possible.
+fn ending(inequality: Inequality, example: Point?) -> Text {
+  proved require if example is some(point) { inequality.conditions_hold_at(point) }
+  claim statement.ends_proof(result, inequality)
+
+  if inequality.given.is_empty() { return "" }
+  point = example else return "\n\nFound no numbers that meet the conditions. Check that some do."
+  if inequality.names.is_empty() { return "\n\nThe conditions hold." }
+  "\n\nThe conditions hold at {coordinates(inequality.names, point)}"
+}
+
 fn counterexample(inequality: Inequality, point: Point) -> Text {
   claim statement.gives_values(result, inequality, point)
 
@@ -96,9 +118,15 @@ fn counterexample(inequality: Inequality, point: Point) -> Text {
 fn point_line(names: Names, point: Point) -> Text {
   claim statement.gives_point(result, names, point)
 
+  if names.is_empty() { "" } else { "At {coordinates(names, point)}\n" }
+}
+
+fn coordinates(names: Names, point: Point) -> Text {
+  claim statement.gives_coordinates(result, names, point)
+
   values =
     List.filled_by(names.size, variable => labeled(names[variable], point.coordinate(variable)))
-  if values.is_empty() { "" } else { "At {values.join(", ")}\n" }
+  values.join(", ")
 }
 
 fn labeled(label: Str, number: Fraction) -> Text {

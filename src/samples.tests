@@ -37,9 +37,11 @@ pub data Place { coordinates: [SmallFraction; 3] }
 
 pub fn Place.point(self) -> Point { Point.of(@coordinates.map(each => each.fraction())) }
 
-// `nonnegative` has the letter of each variable that's at least 0.
-pub fn asked(text: Str, nonnegative: Str = "") -> Inequality {
-  var inequality = parser.parse(text)
+// `nonnegative` has the letter of each variable that's at least 0, and `given` has a ; between
+// chains of conditions.
+pub fn asked(text: Str, nonnegative: Str = "", given: Str = "") -> Inequality {
+  chains = given.split(';').filter(chain => not chain.is_empty()).map(chain => copy chain)
+  var inequality = parser.parse(text, chains)
   for variable, name in copy inequality.names {
     if nonnegative.contains(name) { inequality.nonnegative.push(variable) }
   }

@@ -12,12 +12,17 @@ import ./mix
 import ./problem { Problem }
 import ./symmetry { Symmetry }
 
-pub type Verdict = proved(Expression) | refuted(Point) | undecided
+// A proof comes with an example of numbers that meet the conditions, if any were found.
+pub type Verdict = proved(mix: Expression, example: Point?) | refuted(Point) | undecided
 
 pub fn decide(inequality: Inequality) -> Verdict {
   // A proof is a mix with no negative weight that equals the difference, so the inequality is true.
-  claim if succeeds and result is :proved(mix) {
+  claim if succeeds and result is :proved(mix, _) {
     check.is_proof(inequality, mix) and check.is_true(inequality)
+  }
+
+  claim if succeeds and result is :proved(_, some(example)) {
+    inequality.conditions_hold_at(example)
   }
 
   // A counterexample meets the conditions and really fails, so a true inequality never gets one.
@@ -27,7 +32,10 @@ pub fn decide(inequality: Inequality) -> Verdict {
 
   verdict = propose(Problem.of(inequality))
   is_accepted = match verdict {
-    :proved(mix) => check.accepts_proof(inequality, mix)
+    :proved(mix, none) => check.accepts_proof(inequality, mix)
+    :proved(mix, some(example)) => {
+      check.accepts_proof(inequality, mix) and check.meets_conditions(inequality, example)
+    }
     :refuted(point) => check.accepts_counterexample(inequality, point)
     :undecided => true
   }
@@ -43,7 +51,8 @@ fn propose(problem: Problem) -> Verdict {
   findings = grid.search(problem)
   if findings.counterexample is some(point) { return :refuted(point) }
   if descent.search(problem) is some(point) { return :refuted(point) }
-  if find_proof(problem, findings.zeros) is some(found) { :proved(found) } else { :undecided }
+  found = find_proof(problem, findings.zeros) else return :undecided
+  :proved(found, findings.example)
 }
 
 // Tries simple squares first, since they make the proofs that are easiest to read.

@@ -4,7 +4,7 @@ import ./samples { Place, Shape, Small, SmallPositive, Variable, asked }
 fn proof_of(text: Str, nonnegative: Str) -> Text {
   inequality = asked(text, nonnegative)
   match decide(inequality) {
-    :proved(found) => notation.write(found, inequality.names)
+    :proved(found, _) => notation.write(found, inequality.names)
     :refuted(_) => "false"
     :undecided => "undecided"
   }
@@ -32,7 +32,7 @@ test "Vasc's inequality, whose sides are equal at irrational points, gets its kn
       + " + 1/2*(a*b - 2*a*c - b^2 + b*c + c^2)^2"
 }
 
-fn is_proved(text: Str) -> Bool { decide(asked(text)) is :proved(_) }
+fn is_proved(text: Str) -> Bool { decide(asked(text)) is :proved(_, _) }
 
 test is_proved {
   "(a + b)^4 + (b + c)^4 + (c + a)^4 >= 4/7 (a^4 + b^4 + c^4)" => true
@@ -64,7 +64,7 @@ test "a mix of simple squares is always proved" (
     "{weight}/3 {names[multiplier]}({p}{names[x]} + {q}{names[y]})^2"
   })
 
-  expect decide(asked("{terms.join(" + ")} >= 0", "abc")) is :proved(_)
+  expect decide(asked("{terms.join(" + ")} >= 0", "abc")) is :proved(_, _)
 }
 
 // A search that proposed a wrong answer would fail its check, and panic.
@@ -82,7 +82,7 @@ test "any inequality gets an answer that a sample point agrees with" (
     nonnegative: nonnegative.map(variable => Size(variable)),
   }
 
-  if decide(inequality) is :proved(_) {
+  if decide(inequality) is :proved(_, _) {
     expect not check.accepts_counterexample(inequality, place.point())
   }
 }

@@ -1,7 +1,7 @@
 // What the whole text of an answer has to state, for a coach to rely on it. Only claims use this.
 import ./check
 import ./expression { Point, Ratio }
-import ./inequality { Inequality }
+import ./inequality { Condition, Inequality }
 import ./reading { Setting }
 
 // Some part of an answer's text.
@@ -29,10 +29,33 @@ pub spec fn is_answer(text: [u8], heading: Str, inequality: Inequality, details:
 // The text shows each side, the relation between them, and the conditions.
 pub spec fn repeats(text: [u8], inequality: Inequality) -> Bool {
   symbol = if inequality.relation == :at_least { " >= " } else { " <= " }
-  any left: Part, right: Part {
+  any left: Part, right: Part, given: Parts {
     reading.spells(left.bytes, inequality.left, inequality.names)
       and reading.spells(right.bytes, inequality.right, inequality.names)
-      and text == left.bytes + symbol + right.bytes + conditions_line(inequality)
+      and repeats_given(given.texts, inequality)
+      and text
+        == left.bytes + symbol + right.bytes + conditions_line(inequality) + given.texts.join("")
+  }
+}
+
+// There's a line for each given condition, in order, and no other.
+pub spec fn repeats_given(lines: [Text], inequality: Inequality) -> Bool {
+  lines.size == inequality.given.size and every at, condition in inequality.given {
+    repeats_condition(lines[at], condition, inequality.names)
+  }
+}
+
+pub spec fn repeats_condition(text: [u8], condition: Condition, names: [Text]) -> Bool {
+  symbol = match condition.comparison {
+    :at_least => " >= "
+    :at_most => " <= "
+    :equal => " = "
+  }
+
+  any left: Part, right: Part {
+    reading.spells(left.bytes, condition.left, names)
+      and reading.spells(right.bytes, condition.right, names)
+      and text == "\ngiven ".bytes + left.bytes + symbol + right.bytes
   }
 }
 
@@ -64,8 +87,27 @@ pub spec fn admits_neither(text: [u8], inequality: Inequality) -> Bool {
 }
 
 pub spec fn shows_proof(text: [u8], inequality: Inequality) -> Bool {
-  any details: Part {
-    is_identity(details.bytes, inequality) and is_answer(text, "Proved", inequality, details.bytes)
+  any identity: Part, ending: Part {
+    is_identity(identity.bytes, inequality)
+      and ends_proof(ending.bytes, inequality)
+      and is_answer(text, "Proved", inequality, identity.bytes + ending.bytes)
+  }
+}
+
+// If conditions are given, the text shows numbers that meet them all, or else warns that none may.
+pub spec fn ends_proof(text: [u8], inequality: Inequality) -> Bool {
+  if inequality.given.is_empty() { return text.is_empty() }
+  text == "\n\nFound no numbers that meet the conditions. Check that some do.".bytes
+    or any point: Point {
+      inequality.conditions_hold_at(point) and gives_example(text, inequality.names, point)
+    }
+}
+
+pub spec fn gives_example(text: [u8], names: [Text], point: Point) -> Bool {
+  if names.is_empty() { return text == "\n\nThe conditions hold.".bytes }
+  any values: Part {
+    gives_coordinates(values.bytes, names, point)
+      and text == "\n\nThe conditions hold at ".bytes + values.bytes
   }
 }
 
@@ -112,9 +154,15 @@ pub spec fn gives_values(text: [u8], inequality: Inequality, point: Point) -> Bo
 
 pub spec fn gives_point(text: [u8], names: [Text], point: Point) -> Bool {
   if names.is_empty() { return text.is_empty() }
+  any values: Part {
+    gives_coordinates(values.bytes, names, point) and text == "At ".bytes + values.bytes + "\n"
+  }
+}
+
+pub spec fn gives_coordinates(text: [u8], names: [Text], point: Point) -> Bool {
   any values: Parts {
     values.texts.size == names.size
-      and text == "At ".bytes + values.texts.join(", ") + "\n"
+      and text == values.texts.join(", ")
       and every variable, name in names {
         gives_value(values.texts[variable], name, Ratio {
           top: point.numerator_of(variable),

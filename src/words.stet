@@ -8,7 +8,7 @@ const alphabet = ascii_set_where(c => c is 'a'..='z' | 'A'..='Z')
 pub table Kind | objection: Str {
   function     | "isn't a polynomial"
   symbol       | "isn't a variable, which is one letter and any digits"
-  condition    | "can't begin a condition, so use --nonneg"
+  condition    | "can't begin a condition, so use --nonneg or --given"
 }
 
 table spellings(kind: Kind) -> Str {

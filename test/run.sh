@@ -33,6 +33,9 @@ expect_text out 'Ran out of time after 1s'
 expect_exit 2 "$PROGRAM" --time 1s 'x/3^999999999 >= 0'
 expect_text err 'too large to work out'
 
+expect_exit 2 "$PROGRAM" --time 1s 'x >= 0' --given 'x >= 1' --given 'x/3^999999999 = 1'
+expect_text err "--given number 2, 'x/3^999999999 = 1': a number is too large"
+
 # On a small machine, memory runs out before the program's own limit does.
 expect_exit 3 env STET_MEMORY=64M "$PROGRAM" '(a + b + c + d + e + f + g + h)^64 >= 0'
 expect_text out 'Undecided: (a + b + c + d + e + f + g + h)^64 >= 0'
