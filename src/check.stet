@@ -16,6 +16,34 @@ pub spec fn is_positive_mix(mix: Expression, nonnegative: [Size]) -> Bool {
   }
 }
 
+// It's the gap of one of the given equations, or else of one of the other given conditions.
+pub spec fn is_gap(factor: Expression, given: [Condition], of_equation: Bool) -> Bool {
+  any condition in given {
+    (condition.comparison == :equal) == of_equation and factor == condition.gap()
+  }
+}
+
+// It multiplies positive mixes and the gaps of >= and <= conditions.
+pub spec fn is_positive_term(term: Expression, inequality: Inequality) -> Bool {
+  match term {
+    :product(first, second) => {
+      is_positive_term(first, inequality) and is_positive_term(second, inequality)
+    }
+    :sum(_, :negated(_)) => is_gap(term, inequality.given, false)
+    else => is_positive_mix(term, inequality.nonnegative)
+  }
+}
+
+// It adds up positive terms, and multiples of equations' gaps.
+pub spec fn is_sum_of_terms(mix: Expression, inequality: Inequality) -> Bool {
+  if mix is :sum(first, second) and second is not :negated(_) {
+    return is_sum_of_terms(first, inequality) and is_sum_of_terms(second, inequality)
+  }
+
+  is_positive_term(mix, inequality)
+    or (mix is :product(_, gap) and is_gap(gap, inequality.given, true))
+}
+
 pub spec fn are_equal_at(first: Expression, second: Expression, point: Point) -> Bool {
   a = first.value_at(point)
   b = second.value_at(point)
@@ -23,7 +51,7 @@ pub spec fn are_equal_at(first: Expression, second: Expression, point: Point) ->
 }
 
 pub spec fn is_proof(inequality: Inequality, mix: Expression) -> Bool {
-  is_positive_mix(mix, inequality.nonnegative)
+  is_sum_of_terms(mix, inequality)
     and every point: Point { are_equal_at(inequality.difference(), mix, point) }
 }
 
@@ -41,15 +69,44 @@ pub fn accepts_proof(inequality: Inequality, mix: Expression) -> Bool {
   claim if succeeds and result { is_proof(inequality, mix) }
   claim if succeeds and result { is_true(inequality) }
 
-  accepted = has_no_negative_part(mix, inequality.nonnegative)
+  accepted = has_only_plain_terms(mix, inequality)
     and expansion.expands_to_zero(:sum(inequality.difference(), :negated(mix)))
   prove every point: Point {
     if accepted and inequality.conditions_hold_at(point) { inequality.holds_at(point) }
   } by {
-    positive_mix_is_nonnegative(inequality, mix, point)
+    terms_are_nonnegative(inequality, mix, point)
   }
 
   accepted
+}
+
+fn has_only_plain_terms(mix: Expression, inequality: Inequality) -> Bool {
+  claim result == is_sum_of_terms(mix, inequality)
+
+  if mix is :sum(first, second) and second is not :negated(_) {
+    return has_only_plain_terms(first, inequality) and has_only_plain_terms(second, inequality)
+  }
+
+  has_no_negative_factor(mix, inequality)
+    or (mix is :product(_, gap) and is_given(gap, inequality.given, true))
+}
+
+fn has_no_negative_factor(term: Expression, inequality: Inequality) -> Bool {
+  claim result == is_positive_term(term, inequality)
+
+  match term {
+    :product(first, second) => {
+      has_no_negative_factor(first, inequality) and has_no_negative_factor(second, inequality)
+    }
+    :sum(_, :negated(_)) => is_given(term, inequality.given, false)
+    else => has_no_negative_part(term, inequality.nonnegative)
+  }
+}
+
+fn is_given(gap: Expression, given: [Condition], of_equation: Bool) -> Bool {
+  claim result == is_gap(gap, given, of_equation)
+
+  given.any(condition => (condition.comparison == :equal) == of_equation and gap == condition.gap())
 }
 
 fn has_no_negative_part(mix: Expression, nonnegative: [Size]) -> Bool {
@@ -63,6 +120,32 @@ fn has_no_negative_part(mix: Expression, nonnegative: [Size]) -> Bool {
       has_no_negative_part(first, nonnegative) and has_no_negative_part(second, nonnegative)
     }
     :power(_, exponent) => exponent == 2
+  }
+}
+
+proof fn terms_are_nonnegative(inequality: Inequality, mix: Expression, point: Point) {
+  require is_sum_of_terms(mix, inequality), inequality.conditions_hold_at(point)
+  claim mix.value_at(point).top >= 0
+
+  if mix is :sum(first, second) and second is not :negated(_) {
+    terms_are_nonnegative(inequality, first, point)
+    terms_are_nonnegative(inequality, second, point)
+  } else if is_positive_term(mix, inequality) {
+    positive_term_is_nonnegative(inequality, mix, point)
+  }
+}
+
+proof fn positive_term_is_nonnegative(inequality: Inequality, term: Expression, point: Point) {
+  require is_positive_term(term, inequality), inequality.conditions_hold_at(point)
+  claim term.value_at(point).top >= 0
+
+  match term {
+    :product(first, second) => {
+      positive_term_is_nonnegative(inequality, first, point)
+      positive_term_is_nonnegative(inequality, second, point)
+    }
+    :sum(_, :negated(_)) => {}
+    else => positive_mix_is_nonnegative(inequality, term, point)
   }
 }
 

@@ -45,3 +45,23 @@ test breaks_given {
   "0 <= a <= 1/3"                   => false
   "a <= b; b >= 1"                  => false
 }
+
+fn accepted_given(text: Str, given: Str, mix: Str) -> Bool {
+  accepts_proof(asked(text, "", given), asked("{mix} >= a + b").left)
+}
+
+test accepted_given {
+  "a >= b", "b <= a", "a - b"                        => true
+  "a >= b", "a <= b", "a - b"                        => false
+  "a >= b", "", "a - b"                              => false
+  "a^2 >= b^2", "a >= b; a >= -b", "(a - b)(a - -b)" => true
+  "a^2 >= b^2", "a >= b", "(a - b)(a - -b)"          => false
+  "a^2 >= b^2", "a >= b", "(a + b)(a - b)"           => false
+  "a^2 >= b^2", "a = b", "(a + b)(a - b)"            => true
+  "a^2 >= b^2", "a = b", "(a - b)(a - b)"            => false
+  "a^2 >= b^2", "a = 1", "(a + b)(a - b)"            => false
+  "b >= a", "a = b", "(-1)(a - b)"                   => true
+  "b >= a", "a >= b", "(-1)(a - b)"                  => false
+  "b + 1 >= a", "a = b", "1 + (-1)(a - b)"           => true
+  "b - 1 >= a", "a = b", "-1 + (-1)(a - b)"          => false
+}

@@ -1,29 +1,94 @@
 // Writes expressions with every * and ^ in place, so that the parser or a computer algebra system
 // can read them back.
-import ./expression { Exponent, Expression, Names }
+import ./check
+import ./expression { Exponent, Expression, Names, Point }
 import ./fraction { Fraction }
+import ./inequality { Inequality }
 import ./reading { Meaning, Read, Setting, Whole }
+import ./statement
 
 part proofs/notation
 
 // What comes before each + or - of the outermost sum.
-pub table Layout | gap: Str {
-  one_line       | " "
-  term_per_line  | "\n  "
+table Layout    | gap: Str {
+  one_line      | " "
+  term_per_line | "\n  "
 }
 
-pub fn write(expression: Expression, names: Names, layout: Layout = :one_line) -> Text {
+pub fn write(expression: Expression, names: Names) -> Text {
   claim reading.spells(result, expression, names) by { sum_is_formula(result, expression, names) }
   claim reads_as_sum(result, expression, names)
 
   match expression {
     :sum(first, second) => {
-      (before, after) = (write(first, names, layout), write(second, names, layout))
-      proof sum_reads_back(before, first, after, second, names, layout)
-      added(before, after, layout)
+      (before, after) = (write(first, names), write(second, names))
+      proof sum_reads_back(before, first, after, second, names, :one_line)
+      added(before, after, :one_line)
     }
     :negated(inner) => "-{write_product(inner, names)}"
     else => write_product(expression, names)
+  }
+}
+
+// Writes a term on each line. A gap is one term or factor, so it keeps its parentheses even alone.
+pub fn write_proof(mix: Expression, inequality: Inequality) -> Text {
+  claim reading.spells(result, mix, inequality.names) by {
+    sum_is_formula(result, mix, inequality.names)
+  }
+
+  claim reads_as_sum(result, mix, inequality.names) and result[0] != '-'
+  claim if check.is_sum_of_terms(mix, inequality) { statement.is_sum_of_terms(result, inequality) }
+
+  if mix is :sum(first, second) and second is not :negated(_) {
+    (before, after) = (write_proof(first, inequality), write_proof(second, inequality))
+    proof sum_reads_back(before, first, after, second, inequality.names, :term_per_line)
+    proof if check.is_sum_of_terms(mix, inequality) { lines_are_terms(before, after, inequality) }
+    return added(before, after, :term_per_line)
+  }
+
+  write_term(mix, inequality)
+}
+
+fn write_term(term: Expression, inequality: Inequality) -> Text {
+  claim reads_as_product(result, term, inequality.names)
+  claim if check.is_positive_term(term, inequality) {
+    statement.is_positive_term(result, inequality)
+  }
+
+  claim if check.is_gap(term, inequality.given, true) { statement.is_gap(result, inequality, true) }
+  claim if term is :product(_, gap) and check.is_gap(gap, inequality.given, true) {
+    statement.is_multiple(result, inequality)
+  }
+
+  match term {
+    :product(first, second) => {
+      (before, after) = (write_term(first, inequality), write_term(second, inequality))
+      proof product_reads_back(before, first, after, second, inequality.names, false)
+      proof product_is_term(before, first, inequality)
+      proof if check.is_positive_term(term, inequality) {
+        factors_are_positive(before, after, inequality)
+      }
+
+      "{before}*{after}"
+    }
+    :sum(_, :negated(_)) => {
+      text = write(term, inequality.names)
+      proof group_reads_back(text, term, inequality.names)
+      prove if check.is_gap(term, inequality.given, false) {
+        statement.is_gap("(" + text + ")", inequality, false)
+      }
+
+      "({text})"
+    }
+    else => {
+      text = write_product(term, inequality.names)
+      proof product_is_term(text, term, inequality)
+      prove if check.is_positive_term(term, inequality) {
+        statement.is_positive_mix(text, inequality)
+      }
+
+      text
+    }
   }
 }
 
@@ -34,7 +99,7 @@ fn write_product(expression: Expression, names: Names) -> Text {
   match expression {
     :product(first, second) => {
       (before, after) = (write_product(first, names), write_product(second, names))
-      proof product_reads_back(before, first, after, second, names)
+      proof product_reads_back(before, first, after, second, names, not before.ends_with("^1"))
       multiplied(before, after)
     }
     :power(base, exponent) => {
@@ -96,7 +161,7 @@ fn added(first: Str, second: Str, layout: Layout) -> Text {
 
 // Writes a/2 rather than a*1/2, but never a^1/2, which looks like a root.
 fn multiplied(first: Str, second: Str) -> Text {
-  claim result == first + as_later_factor(second, first)
+  claim result == first + as_later_factor(second, not first.ends_with("^1"))
 
   if second.starts_with("1/") and not first.ends_with("^1") { return "{first}{second[1..]}" }
   "{first}*{second}"

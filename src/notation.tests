@@ -20,13 +20,19 @@ test rewritten {
 }
 
 test "only the outermost sum is spread over lines" {
-  inequality = parser.parse("a(b + c) - (a - b)^2 + c >= 0")
-  expect write(inequality.left, inequality.names, :term_per_line)
-    == "a*(b + c)\n  - (a - b)^2\n  + c"
+  inequality = parser.parse("a(b + c) + (a - b)^2 + c >= 0")
+  expect write_proof(inequality.left, inequality) == "a*(b + c)\n  + (a - b)^2\n  + c"
 }
 
 test "what's written reads back with the same value" (shape: Shape, place: Place) {
   original = shape.expression()
-  read_back = parser.parse("{write(original, samples.names, each(Layout.all))} >= a + b + c").left
+  text = each(write(original, samples.names), write_proof(original, samples.asked("abc >= 0")))
+  read_back = parser.parse("{text} >= a + b + c").left
   expect read_back.evaluate(place.point()).compare(original.evaluate(place.point())) == 0
+}
+
+test "a proof has a line for each term, and a gap is one factor even alone" {
+  inequality = parser.parse("(1 - a) + 2b(1 - a)(a - b)^2 + (-a/2)(a + b - 1) >= 0")
+  expect write_proof(inequality.left, inequality)
+    == "(1 - a)\n  + 2*b*(1 - a)*(a - b)^2\n  + (-a/2)*(a + b - 1)"
 }

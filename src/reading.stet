@@ -35,6 +35,12 @@ pub spec fn read_formula(text: [u8], setting: Setting) -> Meaning? {
   if read.rest.is_empty() { read.meaning } else { none }
 }
 
+// Returns none unless the whole text is one term of a sum.
+pub spec fn read_term(text: [u8], setting: Setting) -> Meaning? {
+  read = try read_product(text, setting)
+  if read.rest.is_empty() { read.meaning } else { none }
+}
+
 pub spec fn read_sum(text: [u8], setting: Setting) -> Read? {
   decreases (text.size, 4)
   claim if result is some(read) { read.rest.size <= text.size }

@@ -87,7 +87,7 @@ fn identity(inequality: Inequality, mix: Expression) -> Text {
   claim statement.is_identity(result, inequality)
 
   difference = notation.write(inequality.difference(), inequality.names)
-  squares = notation.write(mix, inequality.names, :term_per_line)
+  squares = notation.write_proof(mix, inequality)
   prove every point: Point {
     statement.is_identity_at(point, difference, squares, inequality)
   }

@@ -112,10 +112,11 @@ pub spec fn gives_example(text: [u8], names: [Text], point: Point) -> Bool {
 }
 
 // The text is two formulas with = between them. Whatever the variables are, the first is the
-// difference between the sides, and the second is a positive mix with the same value.
+// difference between the sides, and the second has the same value. It's a sum of plain terms.
 pub spec fn is_identity(text: [u8], inequality: Inequality) -> Bool {
   any first: Part, second: Part {
     text == first.bytes + "\n  = " + second.bytes
+      and is_sum_of_terms(second.bytes, inequality)
       and every point: Point { is_identity_at(point, first.bytes, second.bytes, inequality) }
   }
 }
@@ -126,12 +127,63 @@ pub spec fn is_identity_at(
   second: [u8],
   inequality: Inequality,
 ) -> Bool {
-  setting = Setting { names: inequality.names, nonnegative: inequality.nonnegative, point }
+  setting = setting_at(point, inequality)
   difference = reading.read_formula(first, setting) else return false
   mix = reading.read_formula(second, setting) else return false
-  difference.value == inequality.gap_at(point)
-    and mix.is_positive_mix
-    and are_equal(mix.value, difference.value)
+  difference.value == inequality.gap_at(point) and are_equal(mix.value, difference.value)
+}
+
+pub spec fn setting_at(point: Point, inequality: Inequality) -> Setting {
+  Setting { names: inequality.names, nonnegative: inequality.nonnegative, point }
+}
+
+// Each line is a positive term, or a multiple of an equation's gap.
+pub spec fn is_sum_of_terms(text: [u8], inequality: Inequality) -> Bool {
+  decreases text.size
+
+  is_positive_term(text, inequality) or is_multiple(text, inequality) or any at in 0..text.size {
+    text[at..].starts_with("\n  + ")
+      and is_sum_of_terms(text[..at], inequality)
+      and is_sum_of_terms(text[at + 5..], inequality)
+  }
+}
+
+// It multiplies positive mixes and the gaps of >= and <= conditions.
+pub spec fn is_positive_term(text: [u8], inequality: Inequality) -> Bool {
+  decreases text.size
+
+  is_positive_mix(text, inequality) or is_gap(text, inequality, false) or any at in 0..text.size {
+    text[at] == '*'
+      and is_positive_term(text[..at], inequality)
+      and is_positive_term(text[at + 1..], inequality)
+  }
+}
+
+pub spec fn is_positive_mix(text: [u8], inequality: Inequality) -> Bool {
+  every point: Point {
+    reading.read_term(text, setting_at(point, inequality)) is some(term) and term.is_positive_mix
+  }
+}
+
+// The text is a term with no + or - outside its parentheses, times an equation's gap.
+pub spec fn is_multiple(text: [u8], inequality: Inequality) -> Bool {
+  any factor: Part, gap: Part {
+    text == factor.bytes + "*" + gap.bytes
+      and is_gap(gap.bytes, inequality, true)
+      and every point: Point {
+        reading.read_term(factor.bytes, setting_at(point, inequality)) is not none
+      }
+  }
+}
+
+// The text is a given condition's gap, in parentheses.
+pub spec fn is_gap(text: [u8], inequality: Inequality, of_equation: Bool) -> Bool {
+  any inner: Part {
+    text == "(".bytes + inner.bytes + ")" and any condition in inequality.given {
+      (condition.comparison == :equal) == of_equation
+        and reading.spells(inner.bytes, condition.gap(), inequality.names)
+    }
+  }
 }
 
 pub spec fn shows_counterexample(text: [u8], inequality: Inequality) -> Bool {

@@ -57,12 +57,8 @@ spec fn signed(terms: [u8], layout: Layout) -> [u8] {
     + if terms.starts_with("-") { ['-', ' '] + terms[1..] } else { ['+', ' '] + terms }
 }
 
-spec fn as_later_factor(factors: [u8], earlier: [u8]) -> [u8] {
-  if factors.starts_with("1/") and not earlier.ends_with("^1") {
-    factors[1..]
-  } else {
-    ['*'] + factors
-  }
+spec fn as_later_factor(factors: [u8], may_shorten: Bool) -> [u8] {
+  if factors.starts_with("1/") and may_shorten { factors[1..] } else { ['*'] + factors }
 }
 
 proof fn atom_is_product(text: [u8], expression: Expression, names: [Text]) {
@@ -237,11 +233,11 @@ proof fn terms_regroup(a: Meaning, b: Meaning, text: [u8], setting: Setting) {
   }
 }
 
-proof fn later_factors_read_back(so_far: Meaning, text: [u8], earlier: [u8], setting: Setting) {
-  claim reading.read_more_factors(so_far, as_later_factor(text, earlier), setting)
+proof fn later_factors_read_back(so_far: Meaning, text: [u8], may_shorten: Bool, setting: Setting) {
+  claim reading.read_more_factors(so_far, as_later_factor(text, may_shorten), setting)
     == times_read(so_far, reading.read_product(text, setting))
 
-  if text.starts_with("1/") and not earlier.ends_with("^1") {
+  if text.starts_with("1/") and may_shorten {
     prove reading.read_power(text, setting)
       == Read { meaning: reading.number(1, 1), rest: text[1..] }
     factors_regroup(so_far, reading.number(1, 1), text[1..], setting)
@@ -270,24 +266,34 @@ proof fn product_reads_back(
   after: [u8],
   second: Expression,
   names: [Text],
+  may_shorten: Bool,
 ) {
   require reads_as_product(before, first, names), reads_as_product(after, second, names)
-  claim reads_as_product(before + as_later_factor(after, before), :product(first, second), names)
+  claim reads_as_product(
+    before + as_later_factor(after, may_shorten),
+    :product(first, second),
+    names,
+  )
 
   prove every context: Context {
-    is_product_in(context, before + as_later_factor(after, before), :product(first, second), names)
+    is_product_in(
+      context,
+      before + as_later_factor(after, may_shorten),
+      :product(first, second),
+      names,
+    )
   } by {
     Context { setting, rest } = context
     (a, b) = (reading.meaning_of(first, setting), reading.meaning_of(second, setting))
     prove is_product_in(
-      Context { setting, rest: as_later_factor(after, before) + rest },
+      Context { setting, rest: as_later_factor(after, may_shorten) + rest },
       before,
       first,
       names,
     )
     prove is_product_in(context, after, second, names)
     prove reading.meaning_of(:product(first, second), setting) == a.times(b)
-    later_factors_read_back(a, after + rest, before, setting)
+    later_factors_read_back(a, after + rest, may_shorten, setting)
     factors_regroup(a, b, rest, setting)
   }
 }
@@ -315,5 +321,36 @@ proof fn sum_reads_back(
     prove reading.meaning_of(:sum(first, second), setting) == a.plus(b)
     later_terms_read_back(a, after + rest, layout, setting)
     terms_regroup(a, b, rest, setting)
+  }
+}
+
+proof fn lines_are_terms(before: [u8], after: [u8], inequality: Inequality) {
+  require statement.is_sum_of_terms(before, inequality),
+    statement.is_sum_of_terms(after, inequality)
+  claim statement.is_sum_of_terms(before + "\n  + " + after, inequality)
+
+  text = before + "\n  + " + after
+  prove text[..before.size] == before and text[before.size + 5..] == after
+  prove text[before.size..].starts_with("\n  + ")
+}
+
+proof fn factors_are_positive(before: [u8], after: [u8], inequality: Inequality) {
+  require statement.is_positive_term(before, inequality),
+    statement.is_positive_term(after, inequality)
+  claim statement.is_positive_term(before + "*" + after, inequality)
+
+  text = before + "*" + after
+  prove text[..before.size] == before and text[before.size + 1..] == after
+  prove text[before.size] == '*'
+}
+
+proof fn product_is_term(text: [u8], expression: Expression, inequality: Inequality) {
+  require reads_as_product(text, expression, inequality.names)
+  claim every point: Point {
+    reading.read_term(text, statement.setting_at(point, inequality))
+      == reading.meaning_of(expression, statement.setting_at(point, inequality))
+  } by {
+    setting = statement.setting_at(point, inequality)
+    prove is_product_in(Context { setting, rest: [] }, text, expression, inequality.names)
   }
 }
