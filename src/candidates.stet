@@ -10,10 +10,6 @@ const max_pairs = 20_000
 // The term multiplier * base^2.
 pub data Square { multiplier: Monomial, base: Polynomial }
 
-pub fn Square.expanded(self) -> Polynomial {
-  Polynomial.single(fraction.one(), @multiplier).mul(@base.mul(@base))
-}
-
 pub fn squares_in(family: Family, bases: [Polynomial]) -> List<Square> {
   bases.map(base => Square { multiplier: family.multiplier, base })
 }

@@ -49,7 +49,7 @@ fn leading_square(target: Polynomial, families: [Family]) -> Square? {
 // Cancels the highest term: c * polynomial - p * square, where p and c are their highest
 // coefficients.
 fn without(polynomial: Polynomial, square: Square) -> Polynomial {
-  expanded = square.expanded()
+  expanded = Polynomial.single(fraction.one(), square.multiplier).mul(square.base.mul(square.base))
   polynomial.scaled(highest(expanded).coefficient)
     .add(expanded.scaled(highest(polynomial).coefficient.neg()))
 }

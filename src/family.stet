@@ -1,8 +1,8 @@
 // Works out which squares could be part of a proof.
 //
-// Each term of a proof is a product of nonnegative variables, called its *multiplier*, times a
-// square. The terms can't cancel each other's values, so none may grow faster than the target does,
-// and each has to be 0 wherever the target is.
+// Each term of a proof is a product of nonnegative variables and bounds, called its *multiplier*,
+// times a square. The terms can't cancel each other's values, so none may grow faster than the
+// target does, and each has to be 0 wherever the target is.
 import ./expansion
 import ./expression { Exponent, Point }
 import ./fraction
@@ -101,9 +101,10 @@ fn opposite(near: Monomial, middle: Monomial) -> Monomial? {
 }
 
 // Keeps the terms that are 0 at these points, or at an even sample of them if there are many.
-pub fn Family.vanishing_at(take self, zeros: [Point]) -> Family {
-  multiplier = expression.product_of(expansion.powers_in(@multiplier))
+pub fn Family.vanishing_at(take self, problem: Problem, zeros: [Point]) -> Family {
+  multiplier = expansion.to_expression(problem.multiplied_out(@multiplier))
   for at in 0..min(zeros.size, max_zeros) {
+    if @basis.is_empty() { break }
     zero = zeros[at * max(zeros.size, max_zeros) / max_zeros]
     if multiplier.evaluate(zero).sign() == 0 { continue }
     values = @basis.map(member => expansion.to_expression(member).evaluate(zero))

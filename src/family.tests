@@ -25,5 +25,6 @@ test "the squares have to vanish where the sides are equal" {
   problem = Problem.of(asked("a^3 + 8b^3 >= 2ab(a + 2b)", "ab"))
   zeros = grid.search(problem).zeros
   found = families(problem) else panic("there are few")
-  expect found.map(family => shown(family.vanishing_at(zeros))) == ["b: a - 2*b", "a: a - 2*b"]
+  expect found.map(family => shown(family.vanishing_at(problem, zeros)))
+    == ["b: a - 2*b", "a: a - 2*b"]
 }

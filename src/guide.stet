@@ -47,8 +47,9 @@ fn gram_matrices(problem: Problem, symmetry: Symmetry, families: [Family]) -> So
   wanted = equations.column(problem.target)
   for family in families {
     var cells = List<Cell>()
+    multiplier = problem.multiplied_out(family.multiplier)
     for i, first in family.basis {
-      multiple = Polynomial.single(fraction.one(), family.multiplier).mul(first)
+      multiple = multiplier.mul(first)
       for j, second in family.basis[..=i] {
         for entry in equations.column(multiple.mul(second)) {
           value = (try entry.value.to_float()) * if i == j { 1.0 } else { 2.0 }

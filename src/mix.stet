@@ -5,6 +5,7 @@ import ./equations { Equations }
 import ./expansion
 import ./expression { Expression }
 import ./fraction { Fraction }
+import ./monomial { Monomial }
 import ./polynomial { Polynomial }
 import ./problem { Problem }
 import ./simplex { Column }
@@ -34,7 +35,7 @@ pub fn find(problem: Problem, symmetry: Symmetry, squares: [Square]) -> Expressi
   }
 
   expression.sum_of(groups.flat_map(group => {
-    in_dictionary_order(group.images).map(image => written(group.weight, image))
+    in_dictionary_order(group.images).map(image => written(problem, group.weight, image))
   }))
 }
 
@@ -50,8 +51,16 @@ type System {
 fn System.new(problem: Problem, symmetry: Symmetry, squares: [Square]) -> System {
   var equations = Equations(symmetry), choices = Map<Column, Square>()
   wanted = equations.column(problem.target)
+  var multipliers = Map<Monomial, Polynomial>()
   for square in squares.sorted_by(square => complexity(square)) {
-    _ = choices.get_or_insert(equations.column(square.expanded()), square)
+    multiplier = multipliers.get_or_insert_by(
+      square.multiplier,
+      () => problem.multiplied_out(square.multiplier),
+    )
+    _ = choices.get_or_insert(
+      equations.column(multiplier.mul(square.base.mul(square.base))),
+      square,
+    )
   }
 
   System {
@@ -111,8 +120,14 @@ fn complexity(square: Square) -> Int {
   square.base.terms.sum(term => term.coefficient.magnitude.bit_length())
 }
 
-fn written(weight: Fraction, square: Square) -> Expression {
-  var factors = expansion.powers_in(square.multiplier)
+fn written(problem: Problem, take weight: Fraction, square: Square) -> Expression {
+  (variables, bounds) = problem.split(square.multiplier)
+  var factors = expansion.powers_in(variables)
+  for bound in bounds {
+    factors.push(bound.written)
+    weight = weight.mul(bound.scale).reduced()
+  }
+
   if square.base != Polynomial.constant(fraction.one()) {
     factors.push(:power(expansion.to_expression(square.base), 2))
   }

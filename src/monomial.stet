@@ -52,6 +52,26 @@ pub fn Monomial.of(take exponents: List<Exponent>) -> Monomial {
   Monomial { exponents }
 }
 
+// Returns every monomial in `count` variables with a degree from `low` to `high`, in rising order.
+// Returns none if there are more than `limit`.
+pub fn all_between(count: Size, low: Int, high: Int, limit: Size) -> List<Monomial>? {
+  var found: List<List<Exponent>> = [[]]
+  for variable in 0..count {
+    var longer = List<List<Exponent>>()
+    for start in found {
+      least = if variable == count - 1 { max(low - start.sum(), 0) } else { 0 }
+      for exponent in least..=high - start.sum() {
+        if longer.size == limit { return none }
+        longer.push(start + [exponent])
+      }
+    }
+
+    found = longer
+  }
+
+  found.filter(each => low <= each.sum() <= high).map(each => Monomial.of(each))
+}
+
 pub fn Monomial.exponent(self, variable: Size) -> Exponent {
   if variable < @exponents.size { @exponents[variable] } else { 0 }
 }

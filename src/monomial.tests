@@ -16,3 +16,10 @@ test "a^2 > a*b > a > b > 1" {
   expect Monomial.of([2]) > Monomial.of([1, 1]) > Monomial.of([1]) > Monomial.of([0, 1])
   expect Monomial.of([0, 1]) > Monomial.one()
 }
+
+test "the monomials between two degrees are listed in order, unless there are too many" {
+  exponents: List<List<Exponent>> = [[0, 1], [0, 2], [1], [1, 1], [2]]
+  expect all_between(2, 1, 2, 5) == exponents.map(each => Monomial.of(each))
+  expect all_between(2, 1, 2, 4) is none
+  expect all_between(0, 0, 3, 5) == [Monomial.one()]
+}

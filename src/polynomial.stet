@@ -174,6 +174,14 @@ pub fn Polynomial.coefficient(self, monomial: Monomial) -> Integer {
   Integer.from_int(0)
 }
 
+// The degree of the zero polynomial is taken to be 0.
+pub fn Polynomial.degree(self) -> Int { @terms.map(term => term.monomial.degree()).max() else 0 }
+
+// Do all of its terms have the same degree?
+pub fn Polynomial.is_homogeneous(self) -> Bool {
+  @terms.all(term => term.monomial.degree() == @terms[0].monomial.degree())
+}
+
 // Returns the multiple that has no common factor, and whose highest term is positive.
 pub fn Polynomial.primitive(self) -> Polynomial {
   highest = @terms.last() else return self

@@ -4,6 +4,7 @@ import ./expansion
 import ./expression { Expression }
 import ./fraction { Fraction }
 import ./inequality { Condition, Inequality }
+import ./monomial { Monomial }
 import ./polynomial { Polynomial }
 
 // A condition's gap. The polynomial has no common factor, and is `written` times a positive scale.
@@ -50,3 +51,25 @@ pub fn Problem.of(inequality: Inequality) -> Problem {
 }
 
 pub fn Problem.variable_count(self) -> Size { @is_nonnegative.size }
+
+pub fn Problem.has_conditions(self) -> Bool { not (@bounds.is_empty() and @equations.is_empty()) }
+
+pub fn Problem.without_conditions(self) -> Problem { Problem { ..self, bounds: [], equations: [] } }
+
+// A *multiplier* is a product of nonnegative variables and bounds, each at most once. It's kept as
+// a monomial, in which the bounds are numbered on from the variables. This returns the two parts.
+pub fn Problem.split(self, multiplier: Monomial) -> (Monomial, List<Gap>) {
+  var bounds = List<Gap>()
+  for at, bound in @bounds {
+    if multiplier.exponent(@variable_count() + at) > 0 { bounds.push(bound) }
+  }
+
+  (Monomial.of(multiplier.exponents.first_items(@variable_count())), bounds)
+}
+
+pub fn Problem.multiplied_out(self, multiplier: Monomial) -> Polynomial {
+  (variables, bounds) = @split(multiplier)
+  var product = Polynomial.single(fraction.one(), variables)
+  for bound in bounds { product = product.mul(bound.polynomial) }
+  product
+}

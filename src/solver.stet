@@ -4,10 +4,11 @@ import ./check
 import ./completion
 import ./descent
 import ./expression { Expression, Point }
-import ./family
+import ./family { Family }
 import ./grid
 import ./guide
 import ./inequality { Inequality }
+import ./ladder
 import ./mix
 import ./problem { Problem }
 import ./symmetry { Symmetry }
@@ -51,8 +52,13 @@ fn propose(problem: Problem) -> Verdict {
   findings = grid.search(problem)
   if findings.counterexample is some(point) { return :refuted(point) }
   if descent.search(problem) is some(point) { return :refuted(point) }
-  found = find_proof(problem, findings.zeros) else return :undecided
-  :proved(found, findings.example)
+  found = if problem.has_conditions() {
+    proof_without_conditions(problem) else proof_from_conditions(problem, findings.zeros)
+  } else {
+    find_proof(problem, findings.zeros)
+  }
+
+  if found is some(mix) { :proved(mix, findings.example) } else { :undecided }
 }
 
 // Tries simple squares first, since they make the proofs that are easiest to read.
@@ -62,13 +68,48 @@ fn find_proof(problem: Problem, zeros: [Point]) -> Expression? {
   completed = completion.squares(problem.target, all_families)
   if completed.size == 1 and mix.find(problem, symmetry, completed) is some(found) { return found }
 
-  families = all_families
+  families = possible(problem, symmetry, all_families, zeros)
+  simple_proof(problem, symmetry, families)
+    else mix.find(problem, symmetry, completed)
+    else guide.find_proof(problem, symmetry, families)
+}
+
+// The search reaches further without conditions, so one that isn't needed mustn't get in its way.
+fn proof_without_conditions(problem: Problem) -> Expression? {
+  plain = problem.without_conditions()
+  findings = grid.search(plain)
+  if findings.counterexample is not none or descent.search(plain) is not none { return none }
+  find_proof(plain, findings.zeros)
+}
+
+fn proof_from_conditions(problem: Problem, zeros: [Point]) -> Expression? {
+  symmetry = Symmetry.of(problem)
+  for degree in ladder.degrees(problem) {
+    families = possible(problem, symmetry, try ladder.families(problem, degree), zeros)
+    found =
+      simple_proof(problem, symmetry, families) else guide.find_proof(problem, symmetry, families)
+    if found is not none { return found }
+  }
+
+  none
+}
+
+fn possible(
+  problem: Problem,
+  symmetry: Symmetry,
+  families: [Family],
+  zeros: [Point],
+) -> List<Family> {
+  families
     .filter(each => symmetry.is_representative(each.multiplier))
-    .map(each => each.vanishing_at(zeros))
+    .map(each => each.vanishing_at(problem, zeros))
+}
+
+fn simple_proof(problem: Problem, symmetry: Symmetry, families: [Family]) -> Expression? {
   for round in Round.all {
     squares = families.flat_map(each => candidates.simple(each, round))
     if mix.find(problem, symmetry, squares) is some(found) { return found }
   }
 
-  mix.find(problem, symmetry, completed) else guide.find_proof(problem, symmetry, families)
+  none
 }

@@ -86,3 +86,31 @@ test "any inequality gets an answer that a sample point agrees with" (
     expect not check.accepts_counterexample(inequality, place.point())
   }
 }
+
+fn proof_given(text: Str, nonnegative: Str, given: Str) -> Text {
+  inequality = asked(text, nonnegative, given)
+  match decide(inequality) {
+    :proved(found, _) => notation.write_proof(found, inequality).replace("\n  ", " ")
+    :refuted(_) => "false"
+    :undecided => "undecided"
+  }
+}
+
+test proof_given {
+  "a <= 1", "", "a <= 1"                => "(1 - a)"
+  "a <= 1", "", "2a/3 <= 2/3"           => "3/2*(2/3 - 2*a/3)"
+  "a <= 1", "", "a <= 2"                => "false"
+  "x^2 <= 1", "", "-1 <= x <= 1"        => "(x - (-1))*(1 - x)"
+  "a^2 >= b^2", "", "a >= b >= 0"       => "2*(a - b)*(b - 0) + (a - b)^2"
+  "a^2000 + 1 >= 2a^1000", "", "a >= 1" => "(a^1000 - 1)^2"
+  "a + b + c - ab - bc - ca <= 1", "abc", "a <= 1; b <= 1; c <= 1" => "a*b*c + (1 - a)*(1 - b)*(1 - c)"
+}
+
+fn is_proved_given(text: Str, given: Str) -> Bool {
+  decide(asked(text, "abcd", given)) is :proved(_, some(_))
+}
+
+test is_proved_given {
+  "a^2b(a-b)+b^2c(b-c)+c^2a(c-a) >= 0", "a+b>=c; b+c>=a; c+a>=b" => true
+  "a(a-b)(a-c)+b(b-c)(b-a)+c(c-a)(c-b) >= 0", "a>=b>=c"          => true
+}

@@ -8,7 +8,8 @@ import ./problem { Problem }
 // With more variables than this, only swaps of two and a rotation of them all are tried.
 const max_variables_permuted = 7
 
-// Variable i takes the exponent that variable sources[i] had.
+// Variable i takes the exponent that variable sources[i] had. The bounds are renamed along with
+// them, and are numbered as in a multiplier.
 data Renaming { sources: List<Size> }
 
 fn Renaming.of_monomial(self, monomial: Monomial) -> Monomial {
@@ -16,8 +17,28 @@ fn Renaming.of_monomial(self, monomial: Monomial) -> Monomial {
 }
 
 fn Renaming.of_square(self, square: Square) -> Square {
-  terms = square.base.terms.map(term => Term { ..term, monomial: @of_monomial(term.monomial) })
-  Square { multiplier: @of_monomial(square.multiplier), base: Polynomial.of(terms).primitive() }
+  Square {
+    multiplier: @of_monomial(square.multiplier),
+    base: @of_polynomial(square.base).primitive(),
+  }
+}
+
+fn Renaming.of_polynomial(self, polynomial: Polynomial) -> Polynomial {
+  Polynomial.of(polynomial.terms.map(term => Term {
+    ..term,
+    monomial: @of_monomial(term.monomial),
+  }))
+}
+
+// Returns none unless it takes the bounds to each other.
+fn Renaming.with_bounds(self, problem: Problem) -> Renaming? {
+  images = problem.bounds.map(bound => @of_polynomial(bound.polynomial))
+  var sources = copy @sources
+  for bound in problem.bounds {
+    sources.push(problem.variable_count() + try images.find(bound.polynomial))
+  }
+
+  Renaming { sources }
 }
 
 fn Renaming.preserves(self, problem: Problem) -> Bool {
@@ -37,7 +58,8 @@ pub fn Symmetry.of(problem: Problem) -> Symmetry {
   var generators = Map<(Size, Size), Renaming>()
   for renaming in renamings(problem.variable_count()) {
     first = renaming.first_move() else continue
-    if not generators.has(first) and renaming.preserves(problem) { generators[first] = renaming }
+    if generators.has(first) or not renaming.preserves(problem) { continue }
+    generators[first] = renaming.with_bounds(problem) else continue
   }
 
   Symmetry { generators: generators.values() }

@@ -14,3 +14,14 @@ test image_count {
   "abcdefgh >= 0", ""                              => 56
   "ab + bc + cd + de + ef + fg + gh + ha >= 0", "" => 8
 }
+
+fn image_count_given(given: Str) -> Int {
+  Symmetry.of(Problem.of(asked("a + b + c >= abc", "", given)))
+    .monomial_images(Monomial.of([2, 1])).size
+}
+
+test image_count_given {
+  "a <= 1; 2b <= 2; 1 >= c" => 6
+  "a <= 1; b <= 1; c >= 1"  => 2
+  "a >= b >= c"             => 1
+}
