@@ -1,27 +1,71 @@
 // The equations that a proof's weights have to meet. There's one for each monomial and its images,
-// which says that their coefficients add up to the same as the target's.
+// which says that their coefficients add up to the same as the target's. If the problem has
+// equations of its own, these first replace some monomials, which then need no equation.
 import big { Integer }
+import ./fraction
+import ./ideal { Ideal, Multiple }
 import ./monomial { Monomial }
-import ./polynomial { Polynomial }
+import ./polynomial { Polynomial, Term }
+import ./problem { Problem }
 import ./simplex { Column, Entry }
 import ./symmetry { Symmetry }
 
-pub type Equations { symmetry: Symmetry, rows: Map<Monomial, Size>, pub readonly count: Size }
+// Every column is multiplied by `scale`, which keeps the replacements whole.
+pub type Equations {
+  symmetry: Symmetry,
+  rows: Map<Monomial, Size> = Map(),
+  replacements: Map<Monomial, Column> = Map(),
+  scale: Integer,
+  pub readonly count: Size = 0,
+}
 
-pub fn Equations.new(take symmetry: Symmetry) -> Equations {
-  Equations { symmetry, rows: Map(), count: 0 }
+pub fn Equations.new(problem: Problem, symmetry: Symmetry) -> Equations {
+  zeros = Ideal.of(ideal.multiples(problem, problem.max_degree).map(multiple => {
+    terms = multiple.total.terms.map(term => Term {
+      ..term,
+      monomial: symmetry.representative(term.monomial),
+    })
+
+    Multiple { total: Polynomial.of(terms) }
+  }))
+
+  divisions =
+    zeros.replaced().map(each => (each, zeros.divide(Polynomial.single(fraction.one(), each))))
+  var scale = fraction.one()
+  for (_, division) in divisions { scale = fraction.lcm(scale, division.scale) }
+  var equations = Equations { symmetry, scale }
+  for (replaced, division) in divisions {
+    column = division.remainder.scaled(fraction.divide_exactly(scale, division.scale)).terms
+      .map(term => {
+        Entry { row: equations.row(term.monomial), value: term.coefficient }
+      })
+
+    for image in symmetry.monomial_images(replaced) { equations.replacements[image] = column }
+  }
+
+  equations
 }
 
 // Returns what the polynomial adds to each equation. A new monomial gets a new equation.
 pub fn Equations.column(edit self, polynomial: Polynomial) -> Column {
   var totals = Map<Size, Integer>()
   for term in polynomial.terms {
-    edit total = totals.get_or_insert(@row(term.monomial), Integer.from_int(0))
-    total = total.add(term.coefficient)
+    if @replacements.get(term.monomial) is some(replacement) {
+      for entry in replacement {
+        add_to(edit totals, entry.row, entry.value.mul(term.coefficient))
+      }
+    } else {
+      add_to(edit totals, @row(term.monomial), @scale.mul(term.coefficient))
+    }
   }
 
   entries = totals.map((row, value) => Entry { row, value })
   entries.filter(entry => not entry.value.is_zero()).sorted_by(entry => entry.row)
+}
+
+fn add_to(edit totals: Map<Size, Integer>, row: Size, amount: Integer) {
+  edit total = totals.get_or_insert(row, Integer.from_int(0))
+  total = total.add(amount)
 }
 
 fn Equations.row(edit self, monomial: Monomial) -> Size {

@@ -87,12 +87,13 @@ fn without_denominator(monomial: Monomial) -> Monomial {
   if monomial.exponents.is_empty() { monomial } else { Monomial.of(monomial.exponents[1..]) }
 }
 
-// Writes a polynomial as a sum, with its highest term first.
-pub fn to_expression(polynomial: Polynomial) -> Expression {
+// Writes a polynomial over a positive divisor as a sum, with its highest term first.
+pub fn to_expression(polynomial: Polynomial, divisor: Integer = fraction.one()) -> Expression {
   expression.sum_of(polynomial.terms.reversed().map(term => {
-    size = term.coefficient.abs()
+    var size = Fraction { numerator: term.coefficient.abs(), denominator: divisor }
+    if not size.is_whole() { size = size.reduced() }
     var factors = powers_in(term.monomial)
-    if size != fraction.one() { factors.insert(0, :number(Fraction.whole(size))) }
+    if size != Fraction(1) { factors.insert(0, :number(size)) }
     product = expression.product_of(factors)
     if term.coefficient.negative { :negated(product) } else { product }
   }))

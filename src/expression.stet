@@ -31,8 +31,7 @@ pub data Point { numerators: List<Integer>, denominator: Integer } where denomin
 pub fn Point.of(coordinates: [Fraction]) -> Point {
   var denominator = fraction.one()
   for coordinate in coordinates {
-    common = fraction.gcd(denominator, coordinate.denominator)
-    denominator = denominator.mul(fraction.divide_exactly(coordinate.denominator, common))
+    denominator = fraction.lcm(denominator, coordinate.denominator)
   }
 
   numerators = coordinates.map(coordinate => {

@@ -27,6 +27,9 @@ pub fn divide_exactly(dividend: Integer, divisor: Integer) -> Integer {
 
 pub fn gcd(a: Integer, b: Integer) -> Integer { a.magnitude.gcd(b.magnitude).to_integer() }
 
+// Both have to be positive.
+pub fn lcm(a: Integer, b: Integer) -> Integer { a.mul(divide_exactly(b, gcd(a, b))) }
+
 pub fn Fraction.whole(number: Integer) -> Fraction {
   Fraction { numerator: number, denominator: one() }
 }

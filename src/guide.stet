@@ -43,7 +43,7 @@ pub fn find_proof(
 }
 
 fn gram_matrices(problem: Problem, symmetry: Symmetry, families: [Family]) -> Solution? {
-  var equations = Equations(symmetry), blocks = List<Block>()
+  var equations = Equations(problem, symmetry), blocks = List<Block>()
   wanted = equations.column(problem.target)
   for family in families {
     var cells = List<Cell>()

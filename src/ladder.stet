@@ -4,52 +4,63 @@
 // target doesn't tell how high they go. The search climbs through the degrees instead.
 import ./family { Family }
 import ./fraction
+import ./ideal { Ideal }
 import ./monomial { Monomial }
 import ./polynomial { Polynomial }
 import ./problem { Problem }
 
 // How far to go past the highest degree in the question.
 const extra_degrees = 3
-const max_monomials = 2000
+const max_monomials = 2000.0
 const max_multipliers = 2000
 
 // The limits on the terms' degree that are worth trying, lowest first.
 pub fn degrees(problem: Problem) -> List<Int> {
   lowest = problem.target.degree()
-  if is_homogeneous(problem) { return [lowest] }
   highest = (problem.bounds + problem.equations).map(gap => gap.polynomial.degree()).max() else 0
-  top = max(lowest, highest)
+  top = if problem.is_homogeneous() { lowest } else { max(lowest, highest) + extra_degrees }
+  var found = List<Int>()
+  for degree in lowest..=top {
+    if monomial_count(problem, degree) > max_monomials { break }
+    found.push(degree)
+  }
 
-  // A condition of a far higher degree than the target's gets no climb up to it.
-  Set.of(
-    List.filled_by(extra_degrees + 1, at => lowest + at)
-      + List.filled_by(extra_degrees + 1, at => top + at)
-  ).keys()
+  found
 }
 
-// If so, the terms of a proof that have the target's degree are a proof by themselves.
-fn is_homogeneous(problem: Problem) -> Bool {
-  problem.target.is_homogeneous()
-    and (problem.bounds + problem.equations).all(gap => gap.polynomial.is_homogeneous())
+fn monomial_count(problem: Problem, degree: Int) -> F64 {
+  var count = 1.0
+  free = if problem.is_homogeneous() {
+    problem.variable_count() - 1
+  } else {
+    problem.variable_count()
+  }
+
+  for variable in 1..=free { count *= F64(degree + variable) / F64(variable) }
+  count
 }
 
-// Returns the terms of up to this degree, or none if there are too many to search.
-pub fn families(problem: Problem, degree: Int) -> List<Family>? {
-  count = problem.variable_count()
-  is_exact = is_homogeneous(problem)
-  _ = try monomial.all_between(count, if is_exact { degree } else { 0 }, degree, max_monomials)
-  var found = List<Family>()
-  for (multiplier, used) in try multipliers(problem, degree) {
-    if is_exact and (degree - used) % 2 == 1 { continue }
-    half = (degree - used) / 2
-    roots = try monomial.all_between(count, if is_exact { half } else { 0 }, half, max_monomials)
+// Returns the terms of up to the problem's degree, or none if there are too many to search.
+pub fn families(problem: Problem) -> List<Family>? {
+  var found = List<Family>(), bases = Map<Int, List<Polynomial>>()
+  for (multiplier, used) in try multipliers(problem, problem.max_degree) {
+    left = problem.max_degree - used
+    if left % 2 == 1 and problem.is_homogeneous() { continue }
     found.push(Family {
       multiplier,
-      basis: roots.map(root => Polynomial.single(fraction.one(), root)),
+      basis: bases.get_or_insert_by(left / 2, () => basis(problem, left / 2)),
     })
   }
 
   found
+}
+
+// Leaves out the monomials that the equations can replace with others.
+fn basis(problem: Problem, degree: Int) -> List<Polynomial> {
+  replaced = Set.of(Ideal.of(ideal.multiples(problem, degree)).replaced())
+  problem.monomials(degree)
+    .filter(root => not replaced.has(root))
+    .map(root => Polynomial.single(fraction.one(), root))
 }
 
 // Returns each multiplier of up to this degree, with its own degree. Those with few factors are

@@ -5,6 +5,7 @@ import ./equations { Equations }
 import ./expansion
 import ./expression { Expression }
 import ./fraction { Fraction }
+import ./ideal { Ideal }
 import ./monomial { Monomial }
 import ./polynomial { Polynomial }
 import ./problem { Problem }
@@ -20,7 +21,7 @@ const max_terms_thinned = 150
 data Group { column: Size, weight: Fraction, images: List<Square> }
 
 // Returns a positive mix of some of the squares and their images that equals the difference, if
-// there's one.
+// there's one. It ends with any multiples of the equations' gaps that it needs.
 pub fn find(problem: Problem, symmetry: Symmetry, squares: [Square]) -> Expression? {
   var system = System(problem, symmetry, squares)
   var groups = try system.solve()
@@ -34,9 +35,30 @@ pub fn find(problem: Problem, symmetry: Symmetry, squares: [Square]) -> Expressi
     if length(thinned) * 2 < length(groups) { groups = thinned }
   }
 
-  expression.sum_of(groups.flat_map(group => {
+  terms = groups.flat_map(group => {
     in_dictionary_order(group.images).map(image => written(problem, group.weight, image))
-  }))
+  })
+
+  expression.sum_of(terms + multiples_left(problem, terms))
+}
+
+// Returns the multiples of the equations' gaps that make up the rest of the difference.
+fn multiples_left(problem: Problem, terms: [Expression]) -> List<Expression> {
+  var multiples = List<Expression>()
+  if problem.equations.is_empty() { return multiples }
+  difference = expansion.to_expression(problem.target, problem.divisor)
+  rest = expansion.multiply_out(:sum(difference, :negated(expression.sum_of(terms))))
+  division = Ideal.of(ideal.multiples(problem, problem.max_degree)).divide(rest.polynomial)
+  for at, factor in division.factors {
+    if factor.is_zero() { continue }
+    gap = problem.equations[at]
+    divisor = rest.divisor.mul(division.scale).mul(gap.scale.denominator)
+    multiples.push(
+      :product(expansion.to_expression(factor.scaled(gap.scale.numerator), divisor), gap.written)
+    )
+  }
+
+  multiples
 }
 
 // There's a column for each square.
@@ -49,7 +71,7 @@ type System {
 }
 
 fn System.new(problem: Problem, symmetry: Symmetry, squares: [Square]) -> System {
-  var equations = Equations(symmetry), choices = Map<Column, Square>()
+  var equations = Equations(problem, symmetry), choices = Map<Column, Square>()
   wanted = equations.column(problem.target)
   var multipliers = Map<Monomial, Polynomial>()
   for square in squares.sorted_by(square => complexity(square)) {

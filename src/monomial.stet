@@ -53,17 +53,13 @@ pub fn Monomial.of(take exponents: List<Exponent>) -> Monomial {
 }
 
 // Returns every monomial in `count` variables with a degree from `low` to `high`, in rising order.
-// Returns none if there are more than `limit`.
-pub fn all_between(count: Size, low: Int, high: Int, limit: Size) -> List<Monomial>? {
+pub fn all_between(count: Size, low: Int, high: Int) -> List<Monomial> {
   var found: List<List<Exponent>> = [[]]
   for variable in 0..count {
     var longer = List<List<Exponent>>()
     for start in found {
       least = if variable == count - 1 { max(low - start.sum(), 0) } else { 0 }
-      for exponent in least..=high - start.sum() {
-        if longer.size == limit { return none }
-        longer.push(start + [exponent])
-      }
+      for exponent in least..=high - start.sum() { longer.push(start + [exponent]) }
     }
 
     found = longer

@@ -17,9 +17,8 @@ test "a^2 > a*b > a > b > 1" {
   expect Monomial.of([0, 1]) > Monomial.one()
 }
 
-test "the monomials between two degrees are listed in order, unless there are too many" {
+test "the monomials between two degrees are listed in order" {
   exponents: List<List<Exponent>> = [[0, 1], [0, 2], [1], [1, 1], [2]]
-  expect all_between(2, 1, 2, 5) == exponents.map(each => Monomial.of(each))
-  expect all_between(2, 1, 2, 4) is none
-  expect all_between(0, 0, 3, 5) == [Monomial.one()]
+  expect all_between(2, 1, 2) == exponents.map(each => Monomial.of(each))
+  expect all_between(0, 0, 3) == [Monomial.one()]
 }

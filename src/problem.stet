@@ -31,6 +31,7 @@ pub data Problem {
   is_nonnegative: List<Bool>,  // for each variable
   bounds: List<Gap> = [],      // these are at least 0, and no two are alike
   equations: List<Gap> = [],   // these are 0
+  max_degree: Int = 0,         // of the terms of a proof that uses the conditions
 }
 
 pub fn Problem.of(inequality: Inequality) -> Problem {
@@ -55,6 +56,16 @@ pub fn Problem.variable_count(self) -> Size { @is_nonnegative.size }
 pub fn Problem.has_conditions(self) -> Bool { not (@bounds.is_empty() and @equations.is_empty()) }
 
 pub fn Problem.without_conditions(self) -> Problem { Problem { ..self, bounds: [], equations: [] } }
+
+// If so, the terms of a proof that have the target's degree are a proof by themselves.
+pub fn Problem.is_homogeneous(self) -> Bool {
+  @target.is_homogeneous() and (@bounds + @equations).all(gap => gap.polynomial.is_homogeneous())
+}
+
+// The monomials that may be in a factor of this degree, in rising order.
+pub fn Problem.monomials(self, degree: Int) -> List<Monomial> {
+  monomial.all_between(@variable_count(), if @is_homogeneous() { degree } else { 0 }, degree)
+}
 
 // A *multiplier* is a product of nonnegative variables and bounds, each at most once. It's kept as
 // a monomial, in which the bounds are numbered on from the variables. This returns the two parts.

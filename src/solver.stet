@@ -85,9 +85,9 @@ fn proof_without_conditions(problem: Problem) -> Expression? {
 fn proof_from_conditions(problem: Problem, zeros: [Point]) -> Expression? {
   symmetry = Symmetry.of(problem)
   for degree in ladder.degrees(problem) {
-    families = possible(problem, symmetry, try ladder.families(problem, degree), zeros)
-    found =
-      simple_proof(problem, symmetry, families) else guide.find_proof(problem, symmetry, families)
+    rung = Problem { ..copy problem, max_degree: degree }
+    families = possible(rung, symmetry, try ladder.families(rung), zeros)
+    found = simple_proof(rung, symmetry, families) else guide.find_proof(rung, symmetry, families)
     if found is not none { return found }
   }
 
@@ -101,7 +101,7 @@ fn possible(
   zeros: [Point],
 ) -> List<Family> {
   families
-    .filter(each => symmetry.is_representative(each.multiplier))
+    .filter(each => symmetry.representative(each.multiplier) == each.multiplier)
     .map(each => each.vanishing_at(problem, zeros))
 }
 

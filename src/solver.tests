@@ -110,7 +110,18 @@ fn is_proved_given(text: Str, given: Str) -> Bool {
   decide(asked(text, "abcd", given)) is :proved(_, some(_))
 }
 
+test "each equation adds at most one term, at the end" {
+  expect proof_given("a^2 >= b^2", "", "a = b") == "(a + b)*(a - b)"
+  expect proof_given("a >= 5", "ab", "a + b = -1") == "6*a + 5*b + (-5)*(a + b - (-1))"
+  expect proof_given("c >= a", "", "a/2 = b/2; 1 = 1; d = 1; c = b")
+    == "(-2)*(a/2 - b/2) + 1*(c - b)"
+  expect proof_given("x >= 1", "", "1 = 2") == "(-x + 1)*(1 - 2)"
+}
+
 test is_proved_given {
+  "ab+bc+ca-2abc <= 7/27", "a+b+c=1"                             => true
+  "a^2+b^2+c^2 >= a+b+c", "abc=1"                                => true
+  "a+b+c <= 3", "a^2+b^2+c^2=3"                                  => true
   "a^2b(a-b)+b^2c(b-c)+c^2a(c-a) >= 0", "a+b>=c; b+c>=a; c+a>=b" => true
   "a(a-b)(a-c)+b(b-c)(b-a)+c(c-a)(c-b) >= 0", "a>=b>=c"          => true
 }

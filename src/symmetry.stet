@@ -46,6 +46,10 @@ fn Renaming.preserves(self, problem: Problem) -> Bool {
     and problem.target.terms.all(term => {
       problem.target.coefficient(@of_monomial(term.monomial)) == term.coefficient
     })
+    and problem.equations.all(equation => {
+      image = @of_polynomial(equation.polynomial).primitive()
+      problem.equations.any(other => other.polynomial.primitive() == image)
+    })
 }
 
 // Every symmetry is a sequence of the generators.
@@ -120,7 +124,7 @@ fn Symmetry.images<T: Key + Copy + Owned>(self, start: T, rename: fn(Renaming, T
   seen.keys()
 }
 
-// Is this the one that stands for all of its images?
-pub fn Symmetry.is_representative(self, monomial: Monomial) -> Bool {
-  @monomial_images(monomial).all(image => image <= monomial)
+// Returns the one that stands for all of the monomial's images.
+pub fn Symmetry.representative(self, monomial: Monomial) -> Monomial {
+  @monomial_images(monomial).max() else panic("it's an image of itself")
 }

@@ -23,5 +23,7 @@ fn image_count_given(given: Str) -> Int {
 test image_count_given {
   "a <= 1; 2b <= 2; 1 >= c" => 6
   "a <= 1; b <= 1; c >= 1"  => 2
+  "ab = 1; 2 = 2bc; ca = 1" => 6
+  "a + b = c"               => 2
   "a >= b >= c"             => 1
 }
