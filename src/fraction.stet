@@ -40,6 +40,16 @@ pub fn Fraction.new(numerator: Int, denominator: Int = 1) -> Fraction {
   Fraction { numerator: Integer.from_int(numerator), denominator: Integer.from_int(denominator) }
 }
 
+// The divisor mustn't be 0.
+pub fn quotient(dividend: Integer, divisor: Integer) -> Fraction {
+  Fraction { numerator: dividend.mul_int(divisor.sign()), denominator: divisor.abs() }
+}
+
+// It's infinite if it's too large for a float.
+pub fn Fraction.rough(self) -> F64 {
+  @numerator.divide_to_float(@denominator) else F64(@sign()) * F64.infinity()
+}
+
 pub fn Fraction.sign(self) -> Int { @numerator.sign() }
 
 pub fn Fraction.is_negative(self) -> Bool {

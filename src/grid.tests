@@ -25,3 +25,21 @@ test "the points of equality are collected" {
   expect search(Problem.of(asked("x^2(2x - 3)^2 >= 0"))).zeros.map(zero => shown(zero))
     == ["0", "3/2"]
 }
+
+fn example(nonnegative: Str, given: Str) -> Text {
+  search(Problem.of(asked("0 >= 0", nonnegative, given))).example.map(point => shown(point))
+    else "none"
+}
+
+test example {
+  "", "a + b = 1"                            => "1 0"
+  "", "a + b = 1000; a - b = 1/1000"         => "1000001/2000 999999/2000"
+  "", "abc = 1001"                           => "1001 1 1"
+  "", "a^2 + b^2 = 2026; a <= 0"             => "-45 1"
+  "", "a + b + c = 100; ab + bc + ca = 2500" => "50 50 0"
+  "", "ab = 0; a >= 2"                       => "2 0"
+  "", "a^3 + b^3 = 9"                        => "1 2"
+  "", "a^2026 = 1; b = a + 1000"             => "1 1001"
+  "", "a^2 = 2"                              => "none"
+  "ab", "a + b = -1"                         => "none"
+}

@@ -209,3 +209,32 @@ test "a condition that's refused is named" with scenarios {
     "--given number 2, 'a > b', column 3: a condition can't be strict, so write >= or <=",
   )
 }
+
+test "a proof adds a multiple of an equation's gap" with scenarios {
+  expect_answer("a^2+b^2>=1/2 --given a+b=1", 0, """
+    Proved: a^2 + b^2 >= 1/2
+    for all real a, b
+    given a + b = 1
+
+    a^2 + b^2 - 1/2
+      = 1/2*(a - b)^2
+      + (1/2*a + 1/2*b + 1/2)*(a + b - 1)
+
+    The conditions hold at a = 1, b = 0
+    """)
+}
+
+test "impossible conditions prove anything, with a warning" with scenarios {
+  expect_answer("a>=5 --given a+b=-1 --nonneg all", 0, """
+    Proved: a >= 5
+    for all a, b >= 0
+    given a + b = -1
+
+    a - 5
+      = 6*a
+      + 5*b
+      + (-5)*(a + b - (-1))
+
+    Found no numbers that meet the conditions. Check that some do.
+    """)
+}

@@ -53,6 +53,10 @@ pub fn Problem.of(inequality: Inequality) -> Problem {
 
 pub fn Problem.variable_count(self) -> Size { @is_nonnegative.size }
 
+pub fn Problem.term_count(self) -> Int {
+  @target.terms.size + (@bounds + @equations).sum(gap => gap.polynomial.terms.size)
+}
+
 pub fn Problem.has_conditions(self) -> Bool { not (@bounds.is_empty() and @equations.is_empty()) }
 
 pub fn Problem.without_conditions(self) -> Problem { Problem { ..self, bounds: [], equations: [] } }

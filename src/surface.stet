@@ -1,0 +1,170 @@
+// Moves a point onto the surface where a problem's equations hold, in exact fractions. Few points
+// that are picked blindly are on it.
+//
+// An equation that's linear in a variable gives that variable's value, and takes it out of the
+// other equations. Any that are left are solved where their roots happen to be fractions.
+import big { Integer }
+import ./expression { Point }
+import ./fraction { Fraction }
+import ./monomial { Monomial }
+import ./polynomial { Polynomial, Term }
+import ./problem { Problem }
+
+// The polynomial is made 0 by choosing the variable.
+data Step { polynomial: Polynomial, variable: Size }
+
+fn Step.degree(self) -> Int {
+  @polynomial.terms.map(term => Int(term.monomial.exponent(@variable))).max() else 0
+}
+
+// Past a quadratic, the variable's value is only tested.
+fn Step.is_solvable(self) -> Bool { @degree() <= 2 }
+
+// No step changes a variable of those before it.
+pub type Surface { steps: List<Step> }
+
+pub fn Surface.of(problem: Problem) -> Surface {
+  var equations = problem.equations.map(gap => gap.polynomial), linear = List<Step>()
+  while simplest_linear(equations, problem.variable_count()) is some(step) {
+    equations = equations.map(each => eliminated(each, step)).filter(each => not each.is_zero())
+    linear.push(step)
+  }
+
+  var steps = List<Step>()
+  for equation in equations {
+    step = steps_for(equation, problem.variable_count())
+        .filter(each => steps.all(earlier => not has_variable(earlier.polynomial, each.variable)))
+        .min_by(each => each.degree())
+      else continue
+    steps.push(step)
+  }
+
+  Surface { steps: steps + linear.reversed() }
+}
+
+fn has_variable(polynomial: Polynomial, variable: Size) -> Bool {
+  polynomial.terms.any(term => term.monomial.exponent(variable) > 0)
+}
+
+fn steps_for(polynomial: Polynomial, count: Size) -> List<Step> {
+  List
+    .filled_by(count, variable => Step { polynomial, variable })
+    .filter(step => has_variable(polynomial, step.variable))
+}
+
+// Prefers to divide by a constant, which can't be 0, and then to disturb the other equations least.
+fn simplest_linear(equations: [Polynomial], count: Size) -> Step? {
+  equations
+    .flat_map(equation => steps_for(equation, count))
+    .filter(step => step.degree() == 1)
+    .min_by(
+      step => (
+        powers_of(step.variable, step.polynomial)[1].degree(),
+        step.polynomial.degree(),
+        equations.sum(polynomial => Step { polynomial, variable: step.variable }.degree()),
+      )
+    )
+}
+
+// Returns what multiplies each power of the variable, lowest first.
+fn powers_of(variable: Size, polynomial: Polynomial) -> List<Polynomial> {
+  var groups = List<List<Term>>()
+  for term in polynomial.terms {
+    var exponents = term.monomial.exponents
+    exponent = if variable < exponents.size { replace(edit exponents[variable], 0) } else { 0 }
+    groups.grow_to(exponent + 1, [])
+    groups[exponent].push(Term { ..term, monomial: Monomial.of(exponents) })
+  }
+
+  groups.map(terms => Polynomial.of(terms))
+}
+
+// Puts in the value that a linear step gives its variable, and clears the denominators.
+fn eliminated(polynomial: Polynomial, step: Step) -> Polynomial {
+  [rest, slope] = powers_of(step.variable, step.polynomial) else panic("the step is linear")
+  top = rest.scaled(Integer.from_int(-1))
+  var total = Polynomial.of([]), bottom = Polynomial.constant(fraction.one())
+  for factor in reverse powers_of(step.variable, polynomial) {
+    total = total.mul(top).add(factor.mul(bottom))
+    bottom = bottom.mul(slope)
+  }
+
+  total.primitive()
+}
+
+// How many values the equations may leave a variable to choose from, or none if it's free.
+pub fn Surface.root_count(self, variable: Size) -> Int? {
+  @steps
+    .first_where(step => step.variable == variable and step.is_solvable())
+    .map(step => step.degree())
+}
+
+// Changes the variables that aren't free as little as it can. A step may have divided by 0, and an
+// equation may have no step, so the result still has to be checked.
+pub fn Surface.solved(self, take values: List<Fraction>) -> List<Fraction>? {
+  for step in @steps { values = try nearest(step.crossings(values), values) }
+  values
+}
+
+fn Step.crossings(self, values: [Fraction]) -> List<List<Fraction>> {
+  var moved = copy values
+  if @is_solvable() { moved[@variable] = moved[@variable].add(Fraction(1)) }
+  Line { from: values, to: moved }.crossings(@polynomial)
+}
+
+fn nearest(points: [List<Fraction>], wanted: [Fraction]) -> List<Fraction>? {
+  points.min_by(point => {
+    List.filled_by(point.size, at => point[at].add(wanted[at].neg()).rough().abs()).sum()
+  })
+}
+
+// The points from + t*(to - from).
+data Line { from: List<Fraction>, to: List<Fraction> }
+
+// Returns the points where the polynomial is 0, as far as they can be found and are fractions.
+fn Line.crossings(self, polynomial: Polynomial) -> List<List<Fraction>> {
+  roots(@restricted(polynomial)).map(t => List.filled_by(@from.size, at => {
+    @from[at].add(t.mul(@to[at].add(@from[at].neg()))).reduced()
+  }))
+}
+
+// Returns a multiple of the polynomial's value along the line, with t as variable 0.
+fn Line.restricted(self, polynomial: Polynomial) -> Polynomial {
+  ends = Point.of(@from + @to)
+  coordinates = List.filled_by(@from.size, at => {
+    pace = ends.numerators[@from.size + at].sub(ends.numerators[at])
+    Polynomial.constant(ends.numerators[at]).add(Polynomial.single(pace, Monomial.variable(0)))
+  })
+
+  degree = polynomial.degree()
+  Polynomial.of(polynomial.terms.flat_map(term => {
+    padding = ends.denominator.pow(degree - term.monomial.degree())
+    var product = Polynomial.constant(term.coefficient.mul(padding))
+    for variable, exponent in term.monomial.exponents {
+      if exponent > 0 { product = product.mul(coordinates[variable].pow(exponent)) }
+    }
+
+    product.terms
+  }))
+}
+
+// Finds the roots that are fractions, if it's a power of t times a quadratic at most. If every
+// number is a root, 0 stands for them all.
+fn roots(polynomial: Polynomial) -> List<Fraction> {
+  lowest = polynomial.terms.first() else return [Fraction(0)]
+  power = lowest.monomial.exponent(0)
+  var found: List<Fraction> = if power > 0 { [Fraction(0)] } else { [] }
+  c = lowest.coefficient
+  if polynomial.degree() == power + 1 {
+    found.push(fraction.quotient(c.neg(), polynomial.terms[1].coefficient))
+  } else if polynomial.degree() == power + 2 {
+    a = polynomial.coefficient(Monomial.of([power + 2]))
+    b = polynomial.coefficient(Monomial.of([power + 1]))
+    discriminant = b.mul(b).sub(a.mul(c).mul_int(4))
+    root = discriminant.magnitude.sqrt().to_integer()
+    if root.mul(root) != discriminant { return found }
+    for signed in [root, root.neg()] { found.push(fraction.quotient(signed.sub(b), a.mul_int(2))) }
+  }
+
+  found
+}
