@@ -3,15 +3,20 @@
 import random { Rng }
 import ./estimate { Estimator }
 import ./expansion
-import ./expression { Expression, Point }
+import ./expression { Point }
 import ./fraction { Fraction }
 import ./problem { Problem }
 import ./region { Region }
 import ./rounding
+import ./surface { Surface }
 
 const max_walks = 60
 const steps_per_walk = 3000
 const max_terms_estimated = 20_000_000
+
+// The steps of Newton's method that may be taken to meet the conditions, at first and after a move.
+const steps_to_start = 200
+const steps_to_return = 8
 
 // How far the walks start from 1, as the spread of the logarithms of their coordinates.
 const spreads: List<F64> = [1.0, 1.0, 3.0, 10.0, 30.0]
@@ -20,33 +25,70 @@ pub fn search(problem: Problem) -> Point? {
   estimator = Estimator(problem.target)
   target = expansion.to_expression(problem.target)
   region = Region.of(problem)
-  affordable = max_terms_estimated / steps_per_walk / (problem.target.terms.size + 1)
+  surface = Surface.of(problem)
+  affordable = max_terms_estimated / steps_per_walk / (problem.term_count() + 1)
   var rng = random.new(1)
   for walk in 0..min(max_walks, affordable + 1) {
-    spread = spreads[walk % spreads.size]
-    signs = problem.is_nonnegative.map(is_nonnegative => if is_nonnegative or rng.chance(0.5) {
-      1.0
-    } else {
-      -1.0
+    first = start(problem, region, walk, edit rng) else continue
+    lowest = walk_down(estimator, region, first, edit rng)
+    if estimator.relative_value(lowest) > estimate.noise { continue }
+    found = simplest_near(surface, rescaled(problem, lowest), point => {
+      region.has(point) and target.evaluate(point).sign() < 0
     })
 
-    lowest = walk_down(estimator, signs.map(sign => sign * (spread * rng.normal()).exp()), edit rng)
-    if estimator.relative_value(lowest) > estimate.noise { continue }
-    point = simplest_failure(target, rescaled(problem, lowest)) else continue
-    if region.has(point) { return point }
+    if found is not none { return found }
   }
 
   none
 }
 
-// Each step multiplies the coordinates by positive numbers, so they keep their signs. Recent steps
-// that went downhill are carried on, which follows a narrow valley.
-fn walk_down(estimator: Estimator, take point: List<F64>, edit rng: Rng) -> List<F64> {
+// Looks for any point that meets the conditions.
+pub fn example(problem: Problem) -> Point? {
+  region = Region.of(problem)
+  surface = Surface.of(problem)
+  var rng = random.new(1)
+  for walk in 0..max_walks {
+    first = start(problem, region, walk, edit rng) else continue
+    found = simplest_near(surface, first, point => region.has(point))
+    if found is not none { return found }
+  }
+
+  none
+}
+
+// Returns a random point that meets the conditions.
+fn start(problem: Problem, region: Region, walk: Int, edit rng: Rng) -> List<F64>? {
+  spread = spreads[walk % spreads.size]
+  signs = problem.is_nonnegative.map(is_nonnegative => if is_nonnegative or rng.chance(0.5) {
+    1.0
+  } else {
+    -1.0
+  })
+
+  var point = signs.map(sign => sign * (spread * rng.normal()).exp())
+
+  // A coordinate that's pushed to 0 would stay there, so it gets another try from the other side.
+  for at, x in try region.settled(point, steps_to_start) {
+    if x == 0.0 and not problem.is_nonnegative[at] { point[at] = -point[at] }
+  }
+
+  region.settled(point, steps_to_start)
+}
+
+// Each step multiplies the coordinates by positive numbers, and then returns to the conditions.
+// Recent steps that went downhill are carried on, which follows a narrow valley.
+fn walk_down(
+  estimator: Estimator,
+  region: Region,
+  take point: List<F64>,
+  edit rng: Rng,
+) -> List<F64> {
   var value = estimator.relative_value(point), stride = 1.0, drift = List.filled(point.size, 0.0)
   for _ in 0..steps_per_walk {
     carried = rng.normal()
     step = drift.map(along => stride * (rng.normal() + carried * along))
-    next = List.filled_by(point.size, at => point[at] * step[at].exp())
+    moved = List.filled_by(point.size, at => point[at] * step[at].exp())
+    next = region.settled(moved, steps_to_return) else copy point
     next_value = estimator.relative_value(next)
     if next_value < value {
       for at in 0..drift.size { drift[at] = 0.9 * drift[at] + 0.3 * step[at] / stride }
@@ -63,8 +105,7 @@ fn walk_down(estimator: Estimator, take point: List<F64>, edit rng: Rng) -> List
 
 // If every term has the same degree, only the ratios of the coordinates matter.
 fn rescaled(problem: Problem, point: [F64]) -> List<F64> {
-  degrees = Set.of(problem.target.terms.map(term => term.monomial.degree()))
-  scale = if degrees.size == 1 { largest_size(point) } else { 1.0 }
+  scale = if problem.is_homogeneous() { largest_size(point) } else { 1.0 }
   point.map(x => x / scale)
 }
 
@@ -74,9 +115,9 @@ fn largest_size(point: [F64]) -> F64 {
   largest
 }
 
-// Rounds more and more finely, until the point breaks the inequality. A walk can't reach 0, so this
+// Rounds more and more finely, until the point is one that's wanted. A walk can't reach 0, so this
 // also tries 0 for the coordinates that are far smaller than the largest.
-fn simplest_failure(target: Expression, point: [F64]) -> Point? {
+fn simplest_near(surface: Surface, point: [F64], is_wanted: fn(Point) -> Bool) -> Point? {
   var share = 1.0
   while share > 1e-14 {
     for negligible in [share * largest_size(point), 0.0] {
@@ -87,8 +128,8 @@ fn simplest_failure(target: Expression, point: [F64]) -> Point? {
         )
       }
 
-      rounded = Point.of(coordinates)
-      if target.evaluate(rounded).sign() < 0 { return rounded }
+      rounded = Point.of(surface.solved(coordinates) else continue)
+      if is_wanted(rounded) { return rounded }
     }
 
     share /= 2.0

@@ -3,8 +3,8 @@ import ./grid
 import ./samples { asked }
 
 // Is there a true counterexample that this search finds, and the grid doesn't?
-fn finds_more(text: Str, nonnegative: Str) -> Bool {
-  inequality = asked(text, nonnegative)
+fn finds_more(text: Str, nonnegative: Str, given: Str = "") -> Bool {
+  inequality = asked(text, nonnegative, given)
   problem = Problem.of(inequality)
   point = search(problem) else return false
   check.accepts_counterexample(inequality, point) and grid.search(problem).counterexample is none
@@ -17,4 +17,26 @@ test finds_more {
   "(x - 37)^2 + (y + 101)^2 >= 1/100", "" => true
   "a^3 + b^3 + c^3 - 3abc >= 4.40367(a - b)(b - c)(c - a)", "abc" => true
   "(x + 37)^2 >= 1/100", "x"              => false
+}
+
+test "it finds counterexamples that meet the conditions" {
+  expect finds_more("x^2 <= 1002000", "", "1000 <= x <= 1001")
+  expect finds_more("ab <= 249999", "ab", "a + b = 1000")
+  expect finds_more("x <= 0", "", "x^3 = 50653")
+  expect finds_more("a + b + c >= 300.001", "abc", "abc = 10^6")
+  expect finds_more("a + b + c + d >= 401", "", "a >= b >= c >= d >= 100")
+}
+
+fn finds_example(given: Str) -> Bool {
+  inequality = asked("0 >= 0", "", given)
+  example(Problem.of(inequality)) is some(point) and check.meets_conditions(inequality, point)
+}
+
+test finds_example {
+  "0.31415 <= x <= 0.31416"                       => true
+  "(x - 50)^2 + (y + 70)^2 <= 1/100"              => true
+  "a >= 100; b <= -100; c >= a - b; abc = -10^30" => true
+  "a + b >= 100; a + b <= 100; a - b >= 1000"     => true
+  "x >= 1; x <= 0"                                => false
+  "x^2 = 2"                                       => false
 }

@@ -33,22 +33,43 @@ pub fn log_size(number: Integer) -> F64 {
 
 // Returns the value divided by the total size of the terms, which is between -1 and 1.
 pub fn Estimator.relative_value(self, point: [F64]) -> F64 {
+  var value = 0.0, total = 0.0
+  for share in @term_values(point) {
+    value += share
+    total += share.abs()
+  }
+
+  if total == 0.0 { 0.0 } else { value / total }
+}
+
+// Returns how fast the value rises as each coordinate grows by a share of itself, in the same unit.
+pub fn Estimator.relative_slopes(self, point: [F64]) -> List<F64> {
+  values = @term_values(point)
+  total = values.sum(value => value.abs())
+  var slopes = List.filled(point.size, 0.0)
+  for at, value in values {
+    for power in @terms[at].powers { slopes[power.variable] += power.exponent * value / total }
+  }
+
+  slopes
+}
+
+// Returns each term's value over the size of the largest, or nothing if they're all 0.
+fn Estimator.term_values(self, point: [F64]) -> List<F64> {
   logs = point.map(coordinate => coordinate.abs().ln())
-  log_sizes = @terms.map(term => {
+  var values = @terms.map(term => {
     term.log_size + term.powers.sum(power => power.exponent * logs[power.variable])
   })
 
   var largest = -F64.infinity()
-  for size in log_sizes { largest = max(largest, size) }
-  if largest == -F64.infinity() { return 0.0 }
+  for size in values { largest = max(largest, size) }
+  if largest == -F64.infinity() { return [] }
 
-  var value = 0.0, total = 0.0
   for at, term in @terms {
-    size = (log_sizes[at] - largest).exp()
+    size = (values[at] - largest).exp()
     flips = term.powers.count(power => power.is_odd and point[power.variable] < 0.0)
-    value += if term.is_negative == (flips % 2 == 0) { -size } else { size }
-    total += size
+    values[at] = if term.is_negative == (flips % 2 == 0) { -size } else { size }
   }
 
-  value / total
+  values
 }

@@ -22,6 +22,46 @@ pub fn add_multiple(edit total: [F64], factor: F64, vector: [F64]) {
   for at in 0..total.size { total[at] += factor * vector[at] }
 }
 
+// The unknown vector's dot product with `left` is `right`.
+pub data Equation { left: List<F64>, right: F64 }
+
+pub data Orthonormal {
+  equations: List<Equation> = [],
+  independent: List<Size> = [],  // the positions of the equations that were kept
+  mismatch: F64 = 0.0,           // how far the others are from following from them
+}
+
+// Gram-Schmidt. An equation is dropped if no more than `tolerance` of its length is left.
+pub fn orthonormal(take equations: List<Equation>, tolerance: F64) -> Orthonormal {
+  var found = Orthonormal {}
+  for row, edit equation in equations {
+    original = length(equation.left)
+
+    // The second pass removes the rounding errors of the first.
+    for _ in 0..2 {
+      for earlier in found.equations {
+        overlap = dot(equation.left, earlier.left)
+        add_multiple(edit equation.left, -overlap, earlier.left)
+        equation.right -= overlap * earlier.right
+      }
+    }
+
+    remaining = length(equation.left)
+    if remaining > tolerance * original {
+      found.equations.push(Equation {
+        left: equation.left.map(x => x / remaining),
+        right: equation.right / remaining,
+      })
+
+      found.independent.push(row)
+    } else {
+      found.mismatch = max(found.mismatch, equation.right.abs())
+    }
+  }
+
+  found
+}
+
 // A square matrix, by rows.
 pub type Matrix = List<List<F64>>
 

@@ -3,7 +3,7 @@
 // It starts from identity matrices, and moves toward meeting the equations while it keeps as far
 // from singular as it can. So it ends near the center of all the solutions, and the matrices are
 // nearly singular only in the ways that every solution is singular.
-import ./matrix { Matrix }
+import ./matrix { Equation, Matrix }
 
 const max_steps = 150
 
@@ -20,13 +20,13 @@ pub fn solve(blocks: [Block], right_sides: [F64]) -> Solution? {
   // Each matrix is kept as R * transpose(R), which holds its small eigenvalues accurately.
   var roots = blocks.map(block => matrix.identity(block.size))
   at_identity = flattened(roots)
-  start = orthonormal(equations(blocks, roots, right_sides), 1e-9)
+  start = matrix.orthonormal(equations(blocks, roots, right_sides), 1e-9)
   if start.mismatch > 1e-9 { return none }
 
   var unmet = 1.0  // the share of the first mismatch that's left
   for _ in 0..max_steps {
     all = equations(blocks, roots, right_sides)
-    basis = orthonormal(start.independent.map(row => all[row]), 0.0).equations
+    basis = matrix.orthonormal(start.independent.map(row => all[row]), 0.0).equations
     var to_center = copy at_identity, to_solution = List.filled(at_identity.size, 0.0)
     for equation in basis {
       left = matrix.dot(equation.left, at_identity)
@@ -54,8 +54,6 @@ pub fn solve(blocks: [Block], right_sides: [F64]) -> Solution? {
   }
 }
 
-data Equation { left: List<F64>, right: F64 }
-
 // The equations for Y, where each unknown matrix is R * Y * transpose(R). So Y is the identity now.
 fn equations(blocks: [Block], roots: [Matrix], right_sides: [F64]) -> List<Equation> {
   var found = right_sides.map(right => Equation { left: [], right })
@@ -68,43 +66,6 @@ fn equations(blocks: [Block], roots: [Matrix], right_sides: [F64]) -> List<Equat
     }
 
     for row, half in halves { push_flattened(edit found[row].left, half) }
-  }
-
-  found
-}
-
-data Orthonormal {
-  equations: List<Equation> = [],
-  independent: List<Size> = [],  // the positions of the equations that were kept
-  mismatch: F64 = 0.0,           // how far the others are from following from them
-}
-
-// Gram-Schmidt. An equation is dropped if no more than `tolerance` of its length is left.
-fn orthonormal(take equations: List<Equation>, tolerance: F64) -> Orthonormal {
-  var found = Orthonormal {}
-  for row, edit equation in equations {
-    original = matrix.length(equation.left)
-
-    // The second pass removes the rounding errors of the first.
-    for _ in 0..2 {
-      for earlier in found.equations {
-        overlap = matrix.dot(equation.left, earlier.left)
-        matrix.add_multiple(edit equation.left, -overlap, earlier.left)
-        equation.right -= overlap * earlier.right
-      }
-    }
-
-    length = matrix.length(equation.left)
-    if length > tolerance * original {
-      found.equations.push(Equation {
-        left: equation.left.map(x => x / length),
-        right: equation.right / length,
-      })
-
-      found.independent.push(row)
-    } else {
-      found.mismatch = max(found.mismatch, equation.right.abs())
-    }
   }
 
   found

@@ -58,7 +58,11 @@ fn propose(problem: Problem) -> Verdict {
     find_proof(problem, findings.zeros)
   }
 
-  if found is some(mix) { :proved(mix, findings.example) } else { :undecided }
+  if found is some(mix) {
+    :proved(mix, findings.example else descent.example(problem))
+  } else {
+    :undecided
+  }
 }
 
 // Tries simple squares first, since they make the proofs that are easiest to read.
