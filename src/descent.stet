@@ -25,7 +25,7 @@ pub fn search(problem: Problem) -> Point? {
   estimator = Estimator(problem.target)
   target = expansion.to_expression(problem.target)
   region = Region.of(problem)
-  surface = Surface.of(problem)
+  surface = Surface.of(problem).anchored(problem.variable_count())
   affordable = max_terms_estimated / steps_per_walk / (problem.term_count() + 1)
   var rng = random.new(1)
   for walk in 0..min(max_walks, affordable + 1) {
@@ -45,7 +45,7 @@ pub fn search(problem: Problem) -> Point? {
 // Looks for any point that meets the conditions.
 pub fn example(problem: Problem) -> Point? {
   region = Region.of(problem)
-  surface = Surface.of(problem)
+  surface = Surface.of(problem).anchored(problem.variable_count())
   var rng = random.new(1)
   for walk in 0..max_walks {
     first = start(problem, region, walk, edit rng) else continue

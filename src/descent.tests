@@ -40,3 +40,14 @@ test finds_example {
   "x >= 1; x <= 0"                                => false
   "x^2 = 2"                                       => false
 }
+
+test "it finds counterexamples on curved surfaces, where fractions are rare" {
+  expect finds_more("a + b + c >= 1.7321", "abc", "a^2 + b^2 + c^2 = 3")
+  expect finds_more(
+    "abc <= 1.99999",
+    "",
+    "a + b + c = 0; a^2 + b^2 + c^2 = 6; a <= 1.999999; b <= 1; c <= 1",
+  )
+  expect finds_more("a + b + 2c + d <= 3.6502", "", "a^2 + b^2 = 1; c^2 + d^2 = 1")
+  expect finds_more("a + 2b + 3c <= 7.211", "abc", "a^2 + b^2 + c^2 + abc = 4")
+}

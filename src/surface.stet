@@ -4,14 +4,18 @@
 // An equation that's linear in a variable gives that variable's value, and takes it out of the
 // other equations. Any that are left are solved where their roots happen to be fractions.
 import big { Integer }
+import random
 import ./expression { Point }
 import ./fraction { Fraction }
 import ./monomial { Monomial }
 import ./polynomial { Polynomial, Term }
 import ./problem { Problem }
 
-// The polynomial is made 0 by choosing the variable.
-data Step { polynomial: Polynomial, variable: Size }
+const anchor_tries = 2000
+const max_anchors = 2
+
+// The polynomial is made 0 by choosing the variable, or by sliding along a line through an anchor.
+data Step { polynomial: Polynomial, variable: Size, anchors: List<List<Fraction>> = [] }
 
 fn Step.degree(self) -> Int {
   @polynomial.terms.map(term => Int(term.monomial.exponent(@variable))).max() else 0
@@ -99,11 +103,60 @@ pub fn Surface.root_count(self, variable: Size) -> Int? {
     .map(step => step.degree())
 }
 
-// Changes the variables that aren't free as little as it can. A step may have divided by 0, and an
+// Returns the nearest point that each step can reach. A step may have divided by 0, and an
 // equation may have no step, so the result still has to be checked.
 pub fn Surface.solved(self, take values: List<Fraction>) -> List<Fraction>? {
-  for step in @steps { values = try nearest(step.crossings(values), values) }
+  for step in @steps {
+    values = try nearest(step.crossings(values) + step.slides(values), values)
+  }
+
   values
+}
+
+// Few points of a curved surface can be reached by changing one variable. But a line through one
+// point of a sphere meets it just once more, so at fractions again. Such a point is an *anchor*.
+// On a surface of higher degree, it has to be a root of all but one degree on each line.
+pub fn Surface.anchored(take self, variable_count: Size) -> Surface {
+  for edit step in @steps {
+    if step.degree() > 1 { step.anchors = step.find_anchors(variable_count) }
+  }
+
+  self
+}
+
+fn Step.find_anchors(self, variable_count: Size) -> List<List<Fraction>> {
+  var found = Set<List<Fraction>>(), rng = random.new(1)
+  for round in 0..anchor_tries {
+    height = 1 + round.isqrt() / 2
+    bottom = if round % 2 == 0 { 1 } else { 1 + rng.below(height) }
+    values = List.filled_by(
+      variable_count,
+      _ => Fraction(rng.below(2 * height + 1) - height, bottom).reduced(),
+    )
+    for point in @crossings(values) {
+      line = Line { from: point, to: point.map(_ => Fraction(rng.below(1_000_000))) }
+      powers = line.restricted(@polynomial).terms.map(term => term.monomial.degree())
+      if powers == [@polynomial.degree() - 1, @polynomial.degree()] { found.add(point) }
+    }
+
+    if found.size >= max_anchors { break }
+  }
+
+  found.keys()
+}
+
+// Returns where the lines from the anchors to these values meet the surface. The variables that
+// aren't in the equation stay as they are.
+fn Step.slides(self, values: [Fraction]) -> List<List<Fraction>> {
+  @anchors.flat_map(anchor => {
+    from = List.filled_by(values.size, at => if has_variable(@polynomial, at) {
+      anchor[at]
+    } else {
+      values[at]
+    })
+
+    Line { from, to: copy values }.crossings(@polynomial)
+  })
 }
 
 fn Step.crossings(self, values: [Fraction]) -> List<List<Fraction>> {
