@@ -5,6 +5,7 @@ import ./estimate { Estimator }
 import ./expansion
 import ./expression { Point }
 import ./fraction { Fraction }
+import ./grid { Findings }
 import ./problem { Problem }
 import ./region { Region }
 import ./rounding
@@ -21,25 +22,33 @@ const steps_to_return = 8
 // How far the walks start from 1, as the spread of the logarithms of their coordinates.
 const spreads: List<F64> = [1.0, 1.0, 3.0, 10.0, 30.0]
 
-pub fn search(problem: Problem) -> Point? {
+// A walk that ends where the two sides are equal adds the simplest such point to the zeros.
+pub fn search(problem: Problem) -> Findings {
   estimator = Estimator(problem.target)
   target = expansion.to_expression(problem.target)
   region = Region.of(problem)
   surface = Surface.of(problem).anchored(problem.variable_count())
   affordable = max_terms_estimated / steps_per_walk / (problem.term_count() + 1)
-  var rng = random.new(1)
+  var rng = random.new(1), zeros = Set<Point>()
   for walk in 0..min(max_walks, affordable + 1) {
     first = start(problem, region, walk, edit rng) else continue
     lowest = walk_down(estimator, region, first, edit rng)
     if estimator.relative_value(lowest) > estimate.noise { continue }
-    found = simplest_near(surface, rescaled(problem, lowest), point => {
-      region.has(point) and target.evaluate(point).sign() < 0
+    var has_zero = false
+    counterexample = simplest_near(surface, rescaled(problem, lowest), point => {
+      sign = target.evaluate(point).sign()
+      if sign == 0 and not has_zero and region.has(point) {
+        zeros.add(point)
+        has_zero = true
+      }
+
+      sign < 0 and region.has(point)
     })
 
-    if found is not none { return found }
+    if counterexample is not none { return Findings { counterexample } }
   }
 
-  none
+  Findings { zeros: zeros.keys() }
 }
 
 // Looks for any point that meets the conditions.

@@ -1,12 +1,11 @@
 import ./check
-import ./grid
 import ./samples { asked }
 
 // Is there a true counterexample that this search finds, and the grid doesn't?
 fn finds_more(text: Str, nonnegative: Str, given: Str = "") -> Bool {
   inequality = asked(text, nonnegative, given)
   problem = Problem.of(inequality)
-  point = search(problem) else return false
+  point = search(problem).counterexample else return false
   check.accepts_counterexample(inequality, point) and grid.search(problem).counterexample is none
 }
 

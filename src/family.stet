@@ -100,12 +100,19 @@ fn opposite(near: Monomial, middle: Monomial) -> Monomial? {
   Monomial.of(exponents)
 }
 
-// Keeps the terms that are 0 at these points, or at an even sample of them if there are many.
+// Returns the zeros, or an even sample of them if there are many.
+pub fn sample(zeros: [Point]) -> List<Point> {
+  List.filled_by(
+    min(zeros.size, max_zeros),
+    at => zeros[at * max(zeros.size, max_zeros) / max_zeros],
+  )
+}
+
+// Keeps the terms that are 0 at these points.
 pub fn Family.vanishing_at(take self, problem: Problem, zeros: [Point]) -> Family {
   multiplier = expansion.to_expression(problem.multiplied_out(@multiplier))
-  for at in 0..min(zeros.size, max_zeros) {
+  for zero in zeros {
     if @basis.is_empty() { break }
-    zero = zeros[at * max(zeros.size, max_zeros) / max_zeros]
     if multiplier.evaluate(zero).sign() == 0 { continue }
     values = @basis.map(member => expansion.to_expression(member).evaluate(zero))
     pivot = values.find_where(value => value.sign() != 0) else continue

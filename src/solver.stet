@@ -51,11 +51,13 @@ pub fn decide(inequality: Inequality) -> Verdict {
 fn propose(problem: Problem) -> Verdict {
   findings = grid.search(problem)
   if findings.counterexample is some(point) { return :refuted(point) }
-  if descent.search(problem) is some(point) { return :refuted(point) }
+  further = descent.search(problem)
+  if further.counterexample is some(point) { return :refuted(point) }
   found = if problem.has_conditions() {
-    proof_without_conditions(problem) else proof_from_conditions(problem, findings.zeros)
+    proof_without_conditions(problem)
+      else proof_from_conditions(problem, family.sample(findings.zeros) + further.zeros)
   } else {
-    find_proof(problem, findings.zeros)
+    find_proof(problem, family.sample(findings.zeros))
   }
 
   if found is some(mix) {
@@ -82,8 +84,11 @@ fn find_proof(problem: Problem, zeros: [Point]) -> Expression? {
 fn proof_without_conditions(problem: Problem) -> Expression? {
   plain = problem.without_conditions()
   findings = grid.search(plain)
-  if findings.counterexample is not none or descent.search(plain) is not none { return none }
-  find_proof(plain, findings.zeros)
+  if findings.counterexample is not none or descent.search(plain).counterexample is not none {
+    return none
+  }
+
+  find_proof(plain, family.sample(findings.zeros))
 }
 
 fn proof_from_conditions(problem: Problem, zeros: [Point]) -> Expression? {

@@ -119,6 +119,8 @@ test "each equation adds at most one term, at the end" {
 }
 
 test is_proved_given {
+  "a^2+b^2+c^2 >= 100(a+b+c)", "abc=10^6"                        => true
+  "27(a^2b+b^2c+c^2a) <= 4*1000^3", "a+b+c=1000"                 => true
   "ab+bc+ca-2abc <= 7/27", "a+b+c=1"                             => true
   "a^2+b^2+c^2 >= a+b+c", "abc=1"                                => true
   "a+b+c <= 3", "a^2+b^2+c^2=3"                                  => true
