@@ -9,6 +9,7 @@ import os
 import random
 import re
 import subprocess
+import time
 from collections import Counter
 from fractions import Fraction
 
@@ -58,15 +59,25 @@ def expand(node, values={}):
             return multiply(p, {(): 1 / q[()]})
 
 
-def is_positive_term(node, nonnegative):
+def is_positive_term(node, nonnegative, gaps):
     match node:
         case ast.Constant() | ast.BinOp(_, ast.Pow(), ast.Constant(2)):
             return True
         case ast.Name(name):
             return name in nonnegative
         case ast.BinOp(left, ast.Mult() | ast.Div(), right):
-            return is_positive_term(left, nonnegative) and is_positive_term(right, nonnegative)
-    return False
+            return all(is_positive_term(part, nonnegative, gaps) for part in (left, right))
+    return expand(node) in gaps
+
+
+def pairs_in(chains):
+    """Returns the left side, the sign and the right side of each condition."""
+    split = [re.split("([<>]?=)", chain) for chain in chains]
+    return [parts[at:at + 3] for parts in split for at in range(0, len(parts) - 2, 2)]
+
+
+def gap(left, sign, right):
+    return parse(f"({right}) - ({left})" if sign == "<=" else f"({left}) - ({right})")
 
 
 def respelled(question, rng):
@@ -93,51 +104,98 @@ def names_in(question):
     return sorted(names, key=lambda name: (name[0], int(name[1:] or -1)))
 
 
-def check_heading(lines, question, nonnegative, context):
-    """The first lines have to repeat each side, the relation and the conditions."""
-    left, relation, right = re.split("([<>]=)", question)
-    shown_left, shown_right = lines[0].split(": ")[1].split(f" {relation} ")
+def check_pair(shown, left, sign, right, context):
+    shown_left, shown_right = shown.split(f" {sign} ")
     assert expand(parse(shown_left)) == expand(parse(left)), context
     assert expand(parse(shown_right)) == expand(parse(right)), context
-    real = ", ".join(name for name in names_in(question) if name not in nonnegative)
-    limited = ", ".join(name for name in names_in(question) if name in nonnegative)
+
+
+def check_heading(lines, question, names, nonnegative, conditions, context):
+    """The first lines have to repeat each side, the relation and the conditions."""
+    check_pair(lines.pop(0).split(": ")[1], *pairs_in([question])[0], context)
+    real = ", ".join(name for name in names if name not in nonnegative)
+    limited = ", ".join(name for name in names if name in nonnegative)
     groups = [f"real {real}"] * bool(real) + [f"{limited} >= 0"] * bool(limited)
-    assert lines[1:] == [f"for all {' and all '.join(groups)}"] * bool(groups), context
+    if groups:
+        assert lines.pop(0) == f"for all {' and all '.join(groups)}", context
+    assert len(lines) == len(conditions), context
+    for line, condition in zip(lines, conditions):
+        assert line.startswith("given "), context
+        check_pair(line.removeprefix("given "), *condition, context)
 
 
-def answer(question, nonnegative, rng=None):
+def check_proof(lines, difference, nonnegative, conditions, context):
+    assert expand(parse(lines[0])) == expand(difference), context
+    total = {}
+    for at, line in enumerate(lines[1:]):
+        assert line.startswith("  + " if at else "  = "), context
+        total = add(total, expand(parse(line[4:])))
+    assert total == expand(difference), context
+
+    # From the end, each equation may account for one term.
+    terms = [line[4:] for line in lines[1:]]
+    unused = [expand(gap(*each)) for each in conditions if each[1] == "="]
+    while terms:
+        match parse(terms[-1]):
+            case ast.BinOp(_, ast.Mult(), last) if expand(last) in unused:
+                unused.remove(expand(last))
+                terms.pop()
+            case _:
+                break
+    gaps = [expand(gap(*each)) for each in conditions if each[1] != "="]
+    for term in terms:
+        assert is_positive_term(parse(term), nonnegative, gaps), context
+        assert isinstance(parse(f"{term}*1").op, ast.Mult), context  # Even a lone gap is a factor.
+
+
+def checked_point(text, names, nonnegative, conditions, context):
+    """Returns the values that the text gives, which have to meet every condition."""
+    pairs = [each.split(" = ") for each in text.split(", ")] if names else []
+    values = {name: Fraction(value) for name, value in pairs}
+    assert list(values) == names and all(values[name] >= 0 for name in nonnegative), context
+    for condition in conditions:
+        value = expand(gap(*condition), values).get((), 0)
+        assert value == 0 if condition[1] == "=" else value >= 0, context
+    return values
+
+
+def answer(question, nonnegative, rng=None, given=(), is_possible=True):
     """Runs the program, checks what it prints, and returns its exit code.
 
     With an rng, the question is typed another way, but still checked against what it means.
+    `is_possible` says whether a proof has to end with numbers that meet the conditions.
     """
-    names = names_in(question)
+    names = names_in(" ".join([question, *given]))
     if rng:
         arguments = [respelled(question, rng), *nonneg_options(nonnegative, names, rng)]
     else:
         arguments = [*(["--nonneg", ",".join(nonnegative)] if nonnegative else []), question]
+    for chain in given:
+        arguments += ["--given", respelled(chain, rng) if rng else chain]
     run = subprocess.run([os.environ["PROGRAM"], *arguments], capture_output=True, text=True)
     context = f"{arguments}\n{run.stdout}{run.stderr}"
     assert run.returncode in (PROVED, FALSE, UNDECIDED), context
-    check_heading(run.stdout.split("\n\n")[0].splitlines(), question, nonnegative, context)
-    left, relation, right = re.split("([<>]=)", question)
-    larger, smaller = (left, right) if relation == ">=" else (right, left)
-    difference = parse(f"({larger}) - ({smaller})")
+    opening, lines, *ending = (part.splitlines() for part in run.stdout.split("\n\n"))
+    conditions = pairs_in(given)
+    check_heading(opening, question, names, nonnegative, conditions, context)
+    left, relation, right = pairs_in([question])[0]
+    difference = gap(left, relation, right)
     heading = run.stdout.split(":")[0]
-    lines = run.stdout.split("\n\n")[1].splitlines()
+    assert len(ending) == (run.returncode == PROVED and bool(given)), context
     if run.returncode == PROVED:
-        assert heading == "Proved" and expand(parse(lines[0])) == expand(difference), context
-        total = {}
-        for at, line in enumerate(lines[1:]):
-            assert line.startswith("  + " if at else "  = "), context
-            assert is_positive_term(parse(line[4:]), nonnegative), context
-            total = add(total, expand(parse(line[4:])))
-        assert total == expand(difference), context
+        assert heading == "Proved", context
+        check_proof(lines, difference, nonnegative, conditions, context)
+        if given and is_possible:
+            [[line]] = ending
+            assert line.startswith("The conditions hold at "), context
+            checked_point(line.split(" at ")[1], names, nonnegative, conditions, context)
+        elif given:
+            warning = "Found no numbers that meet the conditions. Check that some do."
+            assert ending == [[warning]], context
     elif run.returncode == FALSE:
-        point = lines.pop(0).removeprefix("At ").split(", ") if names else []
-        values = {name: Fraction(value) for name, value in (each.split(" = ") for each in point)}
-        assert list(values) == names, context
-        assert heading == "False" and all(values[name] >= 0 for name in nonnegative), context
-        assert expand(difference, values)[()] < 0, context
+        point = lines.pop(0).removeprefix("At ") if names else ""
+        values = checked_point(point, names, nonnegative, conditions, context)
+        assert heading == "False" and expand(difference, values)[()] < 0, context
         left_value, right_value = (expand(parse(side), values).get((), 0) for side in (left, right))
         assert lines == [f"  left side  = {left_value}", f"  right side = {right_value}"], context
     else:
@@ -171,6 +229,42 @@ KNOWN = [
     (PROVED, "abc", "(a + b + c)*(a*(a - b)*(a - c) + b*(b - a)*(b - c) + c*(c - a)*(c - b)) >= 0"),
 ]
 
+TRIANGLE = ["a + b >= c", "b + c >= a", "c + a >= b"]
+CUBE = ["a <= 1", "b <= 1", "c <= 1"]
+SPHERE = ["a^2 + b^2 + c^2 = 3"]
+
+# Each of these has to be settled in under ten seconds. The first nine were asked for by name.
+KNOWN_GIVEN = [
+    (PROVED, "abc", "a*b + b*c + c*a - 2*a*b*c <= 7/27", ["a + b + c = 1"]),
+    (PROVED, "abc", "a^2 + b^2 + c^2 >= a + b + c", ["a*b*c = 1"]),
+    (PROVED, "abc", "a + b + c <= 3", SPHERE),
+    (PROVED, "abc", "a^2*b*(a - b) + b^2*c*(b - c) + c^2*a*(c - a) >= 0", TRIANGLE),
+    (PROVED, "abc", "a*(a - b)*(a - c) + b*(b - c)*(b - a) + c*(c - a)*(c - b) >= 0",
+     ["a >= b >= c"]),
+    (PROVED, "abc", "a + b + c - a*b - b*c - c*a <= 1", CUBE),
+    (FALSE, "abc", "a^2*b + b^2*c + c^2*a <= 0.148", ["a + b + c = 1"]),
+    (FALSE, "abc", "a + b + c >= a*b + b*c + c*a", ["a*b*c = 1"]),
+    (FALSE, "abc", "a + b + c >= 2", SPHERE),
+    (PROVED, "abc", "a^2*b + b^2*c + c^2*a <= 4/27", ["a + b + c = 1"]),
+    (PROVED, "abcd", "a*b*c + b*c*d + c*d*a + d*a*b <= 1/27 + 176/27*a*b*c*d",
+     ["a + b + c + d = 1"]),
+    (PROVED, "abc", "(a + b)*(b + c)*(c + a) >= 4*(a + b + c - 1)", ["a*b*c = 1"]),
+    (PROVED, "abcd", "a^2 + b^2 + c^2 + d^2 >= a + b + c + d", ["a*b*c*d = 1"]),
+    (PROVED, "", "2*(a + b + c) - a*b*c <= 10", ["a^2 + b^2 + c^2 = 9"]),
+    (PROVED, "abc", "a + b + c >= a*b + b*c + c*a", ["a*b + b*c + c*a + a*b*c = 4"]),
+    (PROVED, "abc", "a^2 + b^2 + c^2 + 4*a*b*c <= 1/2", [*TRIANGLE, "a + b + c = 1"]),
+    (PROVED, "abc", "2*(a^3 + b^3 + c^3) - (a^2*b + b^2*c + c^2*a) <= 3", CUBE),
+    (PROVED, "", "3*(a*x + b*y + c*z) >= (a + b + c)*(x + y + z)", ["a >= b >= c", "x >= y >= z"]),
+    (PROVED, "", "a <= 7/3", ["a + b + c = 5", "a*b + b*c + c*a = 8"]),
+    (FALSE, "", "a <= 2.33", ["a + b + c = 5", "a*b + b*c + c*a = 8"]),
+    (FALSE, "abc", "a + b + c <= 1.732", ["a^2 + b^2 + c^2 = 1"]),
+    (FALSE, "abc", "a + b + c >= 1.74", ["a*b + b*c + c*a = 1"]),
+    (FALSE, "abc", "a^2 + b^2 + c^2 + 4*a*b*c >= 0.4815", [*TRIANGLE, "a + b + c = 1"]),
+    # The first is true but has no such proof. The second fails, but only at irrational numbers.
+    (UNDECIDED, "abc", "a + b + c >= 3", ["a*b*c = 1"]),
+    (UNDECIDED, "", "a + b <= 1", ["a^2 + b^2 = 3"]),
+]
+
 
 def random_polynomial(rng, degree, terms):
     return " + ".join(
@@ -201,12 +295,48 @@ def check_reading(rng):
     assert outcomes[PROVED] >= 30 and outcomes[FALSE] >= 30, outcomes
 
 
+def planted_question(rng):
+    """Returns a question, its conditions and its answer. A known point meets the conditions."""
+    nonnegative = "abc"[:rng.randint(0, 3)]
+    point = {name: Fraction(rng.randint(0, 6), rng.randint(1, 3)) for name in "abc"}
+
+    def value(text):
+        return expand(parse(text), point).get((), 0)
+
+    given, terms = [], [f"({random_polynomial(rng, 1, 3)})^2" for _ in range(2)]
+    for sign in rng.choice([["="], [">="], ["=", "<="], [">=", "<="], ["<=", ">=", "<="]]):
+        side = f"{rng.choice('abc')} + {random_polynomial(rng, 2, 3)}"
+        limit = value(side) + {"=": 0, ">=": -1, "<=": 1}[sign]
+        given.append(f"{side} {sign} {limit}")
+        factor = random_polynomial(rng, 1, 2)
+        weight = {"=": f"({factor})", ">=": f"({factor})^2", "<=": f"(-1)*({factor})^2"}[sign]
+        terms.append(f"{weight}*({side} - ({limit}))")
+    total = " + ".join([*terms, "a^2 + b^2 + c^2"])
+    if rng.random() < 0.5:
+        return PROVED, nonnegative, f"{total} >= 0", given
+    return FALSE, nonnegative, f"{total} >= {value(total) + Fraction(1, 10)}", given
+
+
+def check_conditions(rng):
+    for expected, nonnegative, question, given in KNOWN_GIVEN:
+        start = time.monotonic()
+        assert answer(question, nonnegative, rng, given) == expected, question
+        assert time.monotonic() - start < 10, question
+    assert answer("a >= 5", "ab", rng, ["a + b = -1"], is_possible=False) == PROVED
+    assert answer("y^3 >= 5", "", rng, ["1 <= x <= 0"], is_possible=False) == PROVED
+    assert answer("x <= 3/2", "", rng, ["x^2 = 2"], is_possible=False) == PROVED
+    for _ in range(80):
+        expected, nonnegative, question, given = planted_question(rng)
+        assert answer(question, nonnegative, rng, given) == expected, (question, given)
+
+
 def main():
     typist = random.Random(2)
     for expected, nonnegative, question in KNOWN:
         assert answer(question, nonnegative) == expected, question
         assert answer(question, nonnegative, typist) == expected, question
     check_reading(typist)
+    check_conditions(random.Random(3))
 
     rng = random.Random(1)
     for _ in range(60):
