@@ -15,7 +15,7 @@ pub type Equations {
   symmetry: Symmetry,
   rows: Map<Monomial, Size> = Map(),
   replacements: Map<Monomial, Column> = Map(),
-  scale: Integer,
+  pub readonly scale: Integer,
   pub readonly count: Size = 0,
 }
 

@@ -52,7 +52,8 @@ fn gram_matrices(problem: Problem, symmetry: Symmetry, families: [Family]) -> So
       multiple = multiplier.mul(first)
       for j, second in family.basis[..=i] {
         for entry in equations.column(multiple.mul(second)) {
-          value = (try entry.value.to_float()) * if i == j { 1.0 } else { 2.0 }
+          value = (try entry.value.divide_to_float(equations.scale))
+            * if i == j { 1.0 } else { 2.0 }
           cells.push(Cell { i, j, row: entry.row, value })
         }
       }

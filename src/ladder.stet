@@ -2,12 +2,15 @@
 //
 // There the terms can cancel each other's highest powers, as in (1 - a)(1 - b)(1 - c) + abc, so the
 // target doesn't tell how high they go. The search climbs through the degrees instead.
+import ./equations { Equations }
 import ./family { Family }
 import ./fraction
 import ./ideal { Ideal }
 import ./monomial { Monomial }
 import ./polynomial { Polynomial }
 import ./problem { Problem }
+import ./simplex { Column }
+import ./symmetry { Symmetry }
 
 // How far to go past the highest degree in the question.
 const extra_degrees = 3
@@ -78,3 +81,54 @@ fn multipliers(problem: Problem, degree: Int) -> List<(Monomial, Int)>? {
 
   found.sorted_by(((multiplier, _)) => multiplier.degree())
 }
+
+// Drops the members that can't be in a proof, as a^2 can't if nothing could cancel its square.
+// That's so when the target has nothing in some equation, and only squares of members add to it,
+// all with one sign. Dropping some can expose others.
+pub fn pruned(problem: Problem, symmetry: Symmetry, take families: List<Family>) -> List<Family> {
+  var equations = Equations(problem, symmetry), products = List<Product>()
+  wanted = equations.column(problem.target)
+  for at, family in families {
+    multiplier = problem.multiplied_out(family.multiplier)
+    for i, first in family.basis {
+      for j, second in family.basis[..=i] {
+        column = equations.column(multiplier.mul(first.mul(second)))
+        products.push(Product { first: (at, i), second: (at, j), column })
+      }
+    }
+  }
+
+  var dropped = Set<Member>()
+  loop {
+    var can_rise = Set.of(wanted.map(entry => entry.row)), can_fall = copy can_rise
+    for product in products {
+      for entry in product.column {
+        is_square = product.first == product.second
+        if not (is_square and entry.value.negative) { can_rise.add(entry.row) }
+        if not is_square or entry.value.negative { can_fall.add(entry.row) }
+      }
+    }
+
+    stuck = products.filter(product => {
+      product.column.any(entry => not (can_rise.has(entry.row) and can_fall.has(entry.row)))
+    })
+
+    if stuck.is_empty() { break }
+    dropped.extend(stuck.map(product => product.first))
+    products.retain(product => not (dropped.has(product.first) or dropped.has(product.second)))
+  }
+
+  for at, edit family in families {
+    for i in reverse 0..family.basis.size {
+      if dropped.has((at, i)) { _ = family.basis.remove(i) }
+    }
+  }
+
+  families
+}
+
+// A family's position, and a position in its basis.
+type Member = (Size, Size)
+
+// What a family's multiplier times two of its members adds to the equations.
+data Product { first: Member, second: Member, column: Column }

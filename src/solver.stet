@@ -74,7 +74,7 @@ fn find_proof(problem: Problem, zeros: [Point]) -> Expression? {
   completed = completion.squares(problem.target, all_families)
   if completed.size == 1 and mix.find(problem, symmetry, completed) is some(found) { return found }
 
-  families = possible(problem, symmetry, all_families, zeros)
+  families = representatives(symmetry, all_families).map(each => each.vanishing_at(problem, zeros))
   simple_proof(problem, symmetry, families)
     else mix.find(problem, symmetry, completed)
     else guide.find_proof(problem, symmetry, families)
@@ -95,7 +95,8 @@ fn proof_from_conditions(problem: Problem, zeros: [Point]) -> Expression? {
   symmetry = Symmetry.of(problem)
   for degree in ladder.degrees(problem) {
     rung = Problem { ..copy problem, max_degree: degree }
-    families = possible(rung, symmetry, try ladder.families(rung), zeros)
+    families = ladder.pruned(rung, symmetry, representatives(symmetry, try ladder.families(rung)))
+      .map(each => each.vanishing_at(rung, zeros))
     found = simple_proof(rung, symmetry, families) else guide.find_proof(rung, symmetry, families)
     if found is not none { return found }
   }
@@ -103,15 +104,8 @@ fn proof_from_conditions(problem: Problem, zeros: [Point]) -> Expression? {
   none
 }
 
-fn possible(
-  problem: Problem,
-  symmetry: Symmetry,
-  families: [Family],
-  zeros: [Point],
-) -> List<Family> {
-  families
-    .filter(each => symmetry.representative(each.multiplier) == each.multiplier)
-    .map(each => each.vanishing_at(problem, zeros))
+fn representatives(symmetry: Symmetry, families: [Family]) -> List<Family> {
+  families.filter(each => symmetry.representative(each.multiplier) == each.multiplier)
 }
 
 fn simple_proof(problem: Problem, symmetry: Symmetry, families: [Family]) -> Expression? {

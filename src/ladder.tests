@@ -1,0 +1,35 @@
+import ./expansion
+import ./notation
+import ./samples { asked }
+import ./expression
+
+// The pruned families of a degree. Their multipliers call the first bound g.
+fn listed(text: Str, given: Str, degree: Int) -> Text {
+  problem = Problem { ..Problem.of(asked(text, "abc", given)), max_degree: degree }
+  names = asked(text).names + ["g"]
+  all = families(problem) else return "too many"
+  pruned(problem, Symmetry.trivial(), all)
+    .filter(family => not family.basis.is_empty())
+    .map(family => {
+      multiplier =
+        notation.write(expression.product_of(expansion.powers_in(family.multiplier)), names)
+      basis = family.basis.map(member => notation.write(expansion.to_expression(member), names))
+      "{multiplier}: {basis.join(", ")}"
+    })
+    .join("; ")
+}
+
+test listed {
+  "a^2 >= b^2", "a >= b", 2        => "1: b, a; a*b: 1; a*g: 1; b*g: 1"
+  "a^2 >= 1", "a >= 1", 5          => "1: 1, a; a: 1; g: 1; a*g: 1"
+  "a + b >= 2", "ab = 1", 3        => "1: 1; a: 1, b; b: 1, a; a*b: 1"
+  "a^2 + b^2 >= 0", "a + b = 1", 2 => "1: b, a; a: 1; b: 1; a*b: 1"
+}
+
+fn degrees_tried(text: Str, given: Str) -> List<Int> { degrees(Problem.of(asked(text, "", given))) }
+
+test degrees_tried {
+  "a^2 >= b^2", "a >= b"  => [2]
+  "a >= b", "a^2 = 1"     => [1, 2, 3, 4, 5]
+  "a^5000 >= b", "a >= 1" => []
+}
