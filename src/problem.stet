@@ -59,7 +59,14 @@ pub fn Problem.term_count(self) -> Int {
 
 pub fn Problem.has_conditions(self) -> Bool { not (@bounds.is_empty() and @equations.is_empty()) }
 
-pub fn Problem.without_conditions(self) -> Problem { Problem { ..self, bounds: [], equations: [] } }
+// Drops the bounds, or if there are none, the equations.
+pub fn Problem.relaxed(self) -> Problem {
+  if @bounds.is_empty() {
+    Problem { ..self, equations: [] }
+  } else {
+    Problem { ..self, bounds: [] }
+  }
+}
 
 // If so, the terms of a proof that have the target's degree are a proof by themselves.
 pub fn Problem.is_homogeneous(self) -> Bool {

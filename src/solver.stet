@@ -53,11 +53,11 @@ fn propose(problem: Problem) -> Verdict {
   if findings.counterexample is some(point) { return :refuted(point) }
   further = descent.search(problem)
   if further.counterexample is some(point) { return :refuted(point) }
+  zeros = family.sample(findings.zeros)
   found = if problem.has_conditions() {
-    proof_without_conditions(problem)
-      else proof_from_conditions(problem, family.sample(findings.zeros) + further.zeros)
+    proof_from_fewer(problem) else proof_from_conditions(problem, zeros + further.zeros)
   } else {
-    find_proof(problem, family.sample(findings.zeros))
+    find_proof(problem, zeros)
   }
 
   if found is some(mix) {
@@ -80,15 +80,10 @@ fn find_proof(problem: Problem, zeros: [Point]) -> Expression? {
     else guide.find_proof(problem, symmetry, families)
 }
 
-// The search reaches further without conditions, so one that isn't needed mustn't get in its way.
-fn proof_without_conditions(problem: Problem) -> Expression? {
-  plain = problem.without_conditions()
-  findings = grid.search(plain)
-  if findings.counterexample is not none or descent.search(plain).counterexample is not none {
-    return none
-  }
-
-  find_proof(plain, family.sample(findings.zeros))
+// The search reaches further with fewer conditions, so one that isn't needed mustn't get in its
+// way.
+fn proof_from_fewer(problem: Problem) -> Expression? {
+  if propose(problem.relaxed()) is :proved(found, _) { found } else { none }
 }
 
 fn proof_from_conditions(problem: Problem, zeros: [Point]) -> Expression? {

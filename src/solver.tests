@@ -1,3 +1,5 @@
+import ./fraction { Fraction }
+import ./inequality { Comparison, Condition }
 import ./notation
 import ./samples { Place, Shape, Small, SmallPositive, Variable, asked }
 
@@ -119,6 +121,7 @@ test "each equation adds at most one term, at the end" {
 }
 
 test is_proved_given {
+  "(a-b)^2(b-c)^2(c-a)^2 <= 1/108", "a+b+c=1; a>=b>=c"           => true
   "a^2+b^2+c^2 >= 100(a+b+c)", "abc=10^6"                        => true
   "27(a^2b+b^2c+c^2a) <= 4*1000^3", "a+b+c=1000"                 => true
   "ab+bc+ca-2abc <= 7/27", "a+b+c=1"                             => true
@@ -126,4 +129,42 @@ test is_proved_given {
   "a+b+c <= 3", "a^2+b^2+c^2=3"                                  => true
   "a^2b(a-b)+b^2c(b-c)+c^2a(c-a) >= 0", "a+b>=c; b+c>=a; c+a>=b" => true
   "a(a-b)(a-c)+b(b-c)(b-a)+c(c-a)(c-b) >= 0", "a>=b>=c"          => true
+}
+
+// A search that proposed a wrong answer would fail its check, and panic.
+test "any conditions that a point meets get an answer that the point agrees with" (
+  left: [(Small, Variable, Variable?); 3],
+  sides: [([(Small, Variable, Variable?); 2], Comparison); 2],
+  nonnegative: List<Variable>,
+  place: Place,
+) {
+  point = place.point()
+  inequality = Inequality {
+    names: samples.names,
+    left: quadratic(left),
+    relation: :at_least,
+    right: :number(Fraction(-1)),
+    nonnegative: nonnegative
+      .map(variable => Size(variable))
+      .filter(variable => not point.coordinate(variable).is_negative()),
+    given: sides.map(((terms, comparison)) => {
+      Condition {
+        left: quadratic(terms),
+        comparison,
+        right: :number(quadratic(terms).evaluate(point)),
+      }
+    }),
+  }
+
+  expect check.meets_conditions(inequality, point)
+  if decide(inequality) is :proved(_, _) {
+    expect not check.accepts_counterexample(inequality, point)
+  }
+}
+
+fn quadratic(terms: [(Small, Variable, Variable?)]) -> Expression {
+  expression.sum_of(terms.map(((coefficient, first, second)) => {
+    term: Expression = :product(:number(Fraction(coefficient)), :variable(first))
+    if second is some(other) { :product(term, :variable(other)) } else { term }
+  }))
 }
