@@ -28,6 +28,15 @@ pub spec fn Condition.holds_at(self, point: Point) -> Bool {
 // The greater side minus the lesser, or an equation's left minus its right.
 pub fn Condition.gap(self) -> Expression {
   claim every point: Point {
+    (left, right) = (@left.value_at(point), @right.value_at(point))
+    top = left.top * right.bottom - right.top * left.bottom
+    result.value_at(point) == Ratio {
+      top: if @comparison == :at_most { -top } else { top },
+      bottom: left.bottom * right.bottom,
+    }
+  }
+
+  claim every point: Point {
     @holds_at(point)
       == if @comparison == :equal {
         result.value_at(point).top == 0

@@ -28,7 +28,11 @@ Options is cli.Cli {
   inequality as "INEQUALITY", nonneg as "--nonneg NAMES", given as "--given CONDITION"
 }
 
-fn Options.chains(self) -> List<Text> { @given.map(chain => chain.text()) }
+fn Options.chains(self) -> List<Text> {
+  claim result.size == @given.size and every at, chain in @given { result[at] == chain.text() }
+
+  @given.map(chain => chain.text())
+}
 
 type Refusal { message: Text }
 type Exhausted = time | memory
