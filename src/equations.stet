@@ -20,10 +20,16 @@ pub type Equations {
 }
 
 pub fn Equations.new(problem: Problem, symmetry: Symmetry) -> Equations {
+  var representatives = Map<Monomial, Monomial>()
   zeros = Ideal.of(ideal.multiples(problem, problem.max_degree).map(multiple => {
-    terms = multiple.total.terms.map(term => Term {
-      ..term,
-      monomial: symmetry.representative(term.monomial),
+    for term in multiple.total.terms {
+      if representatives.has(term.monomial) { continue }
+      chosen = symmetry.representative(term.monomial)
+      for image in symmetry.monomial_images(chosen) { representatives[image] = chosen }
+    }
+
+    terms = multiple.total.terms.map(term => {
+      Term { ..term, monomial: representatives.get(term.monomial) else panic("it was just added") }
     })
 
     Multiple { total: Polynomial.of(terms) }
