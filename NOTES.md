@@ -6,9 +6,9 @@
 
 ## Rules that must always hold
 1. Every proof expands exactly to the difference between the two sides.
-2. Each term of a proof is plainly at least 0 wherever my conditions hold. It has no negative weight,
-   and multiplies a square only by nonnegative variables and the gaps of `>=` and `<=` conditions.
-   Or else it's a polynomial times an equation's gap.
+2. Each term of a proof is plainly at least 0 wherever my conditions hold. It has no negative
+   weight, and multiplies a square only by nonnegative variables and the gaps of `>=` and `<=`
+   conditions. Or else it's a polynomial times an equation's gap.
 3. Any numbers shown meet all of my conditions exactly, and a counterexample's really break my
    inequality.
 4. Being unable to find a proof is never reported as my inequality being false.
@@ -18,9 +18,10 @@
 ## Other rules
 - A proof never multiplies the difference by something first, or splits into cases. `>` and `<` are
   refused, in the inequality and in a condition.
-- A gap is printed with its sides as they were typed, so that of `b >= 0` is `(b - 0)`. Each equation
-  adds at most one term, and those come last, in the order typed.
-- A chain may mix its signs, as in `a <= b = c >= d`. A condition may be repeated, or have no variable.
+- A gap is printed with its sides as they were typed, so that of `b >= 0` is `(b - 0)`. Each
+  equation adds at most one term, and those come last, in the order typed.
+- A chain may mix its signs, as in `a <= b = c >= d`. A condition may be repeated, or have no
+  variable.
 - A refused condition is named by its text, and by which `--given` it was, counting from 1.
 - With no variables at all, a proof whose conditions are true ends with `The conditions hold.`
 - `0^0` is 1, `-a^2` is `-(a^2)`, and `1/2a` is `(1/2)*a`. `a^2^3` and `a 2` are refused.
@@ -42,6 +43,6 @@
 - Degrees that add up to over 1,000,000,000, across all the terms of the inequality and its proof,
   leave it undecided. So does running out of processor time or of 4 GiB of memory, and then the
   runtime also notes on standard error where it stopped.
-- `--time` bounds the search, and by itself the reading, and that of each `--given`. It doesn't bound
-  writing out an Undecided answer, which only shows with a divisor of millions of digits.
+- `--time` bounds the search, and by itself the reading, and that of each `--given`. It doesn't
+  bound writing out an Undecided answer, which only shows with a divisor of millions of digits.
 - The same question gets the same answer every time, unless a limit on time or memory cuts it short.

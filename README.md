@@ -37,6 +37,17 @@ Build it with `stet release -o out/polyproof`.
 
     Found neither a proof nor a counterexample. It may be true, or it may be false.
 
+    $ out/polyproof 'a^2 + b^2 >= 1/2' --given 'a + b = 1'
+    Proved: a^2 + b^2 >= 1/2
+    for all real a, b
+    given a + b = 1
+
+    a^2 + b^2 - 1/2
+      = 1/2*(a - b)^2
+      + (1/2*a + 1/2*b + 1/2)*(a + b - 1)
+
+    The conditions hold at a = 1, b = 0
+
 It exits with 0 for Proved, 1 for False, 2 if the question can't be read, and 3 for Undecided.
 
 ## Asking
@@ -55,12 +66,31 @@ It exits with 0 for Proved, 1 for False, 2 if the question can't be read, and 3 
 - Undecided doesn't mean that there's no such mix. The search misses some, above all at high
   degrees, as with `(1 + x)^30 >= 1 + 30x` and `x^2026 + y^2026 + 1 >= 0`.
 
+## Conditions
+- `--given` takes two polynomials with `=`, `>=` or `<=` between them, or a chain such as
+  `-1 <= x <= 1`. Repeat it for more. They're read by the inequality's rules.
+- A condition's *gap* is its greater side minus its lesser, or an equation's left minus its right.
+  In a proof, the gaps of `>=` and `<=` conditions may multiply a term as nonnegative variables do.
+  Each equation may add one term at the end, which is any polynomial times its gap.
+- Impossible conditions make anything true. So a proof ends with numbers that meet them, or with
+  `Found no numbers that meet the conditions. Check that some do.` Both exit with 0.
+- Only fractions are shown. So `x <= 1` given `x^2 = 2` is Undecided. Fractions are found readily on
+  planes, on spheres and where an equation is linear in a variable, as `abc = 1` is. On others, such
+  as `a^3 + b^3 + c^3 = 3`, only small ones are.
+- Some true problems have no proof of this form, such as `a + b + c >= 3` given `abc = 1`. The
+  search also misses some. It goes at most three degrees past the question's own, and is weak where
+  the sides are equal at irrational numbers, or with dozens of variables or thousands of conditions.
+
 ## How it searches
 It tries small fractions (src/grid.stet), and then walks downhill and rounds (src/descent.stet).
 If nothing breaks the inequality, it works out which squares, times which nonnegative variables,
 could be in a proof (src/family.stet). It generates simple ones first (src/candidates.stet), then
 completes the square (src/completion.stet), and then rounds a numerical solution (src/guide.stet).
 An exact simplex method finds the weights (src/mix.stet).
+
+With conditions, the points are moved to meet them, in floats (src/region.stet) and then exactly
+(src/surface.stet). It looks for a proof that needs fewer conditions first. Then it tries one degree
+after another (src/ladder.stet), ignoring multiples of the equations' gaps (src/ideal.stet).
 
 ## What's proved, and what's tested
 **Checked on every run.** The searches aren't proved. Each answer that they propose is checked before
@@ -70,13 +100,18 @@ variables' names are well formed, with no two alike, is checked on every run too
 **Proved.** The checks (src/check.stet), the arithmetic beneath them and the printing are proved. So
 whenever it answers, this is true of the printed text, for the inequality as it was parsed:
 - The first lines show two sides with the same values as its own, its relation and its conditions.
-  The nonnegative variables are just those that `--nonneg` names.
+  The nonnegative variables are just those that `--nonneg` names. There's a `given` line for each
+  condition, in order, and for no other. The parser is handed every `--given`, and nothing else adds
+  one.
 - Proved comes with an identity. One side is the difference between the inequality's sides, and the
   other equals it for all fractions. (Polynomials that agree on all fractions are the same.)
-- Outside its squares, that other side has no minus sign, and only nonnegative variables. So the
+- Each term of that other side multiplies squares, nonnegative numbers, nonnegative variables and
+  gaps of the `>=` and `<=` conditions, or else is a multiple of an equation's gap. So the
   inequality holds for all fractions that meet the conditions.
-- False comes with a number for each variable. They meet the conditions, the inequality fails there,
-  and the two values shown are those of its left and right sides.
+- With `--given`, a proof ends with numbers that meet all the conditions exactly, or with the
+  warning.
+- False comes with a number for each variable. They meet the conditions exactly, the inequality
+  fails there, and the two values shown are those of its left and right sides.
 - Any other answer is Undecided, and says that the inequality may be true or false.
 - The exit code is 0, 1 or 3, to match. `main` returns 1 in no other case, so never for want of a
   proof, or of time or memory. An inequality that's refused exits with 2.
@@ -87,13 +122,16 @@ src/statement.stet says this exactly, and src/reading.stet defines what a printe
 They don't say that it ever answers, or that it can't crash.
 
 **Only tested.**
-- That the parser reads what you meant, and refuses the rest. It's compared with a model, on
-  generated questions (src/typing.tests). Words are spotted by a list and a rule of thumb
-  (src/words.stet), so a short one can still pass for a product.
+- That the parser reads what you meant, and refuses the rest, and that it makes a condition of each
+  pair in each chain. It's compared with a model, on generated questions (src/typing.tests). Words
+  are spotted by a list and a rule of thumb (src/words.stet), so a short one can still pass for a
+  product.
 - Refusals' messages, the reason given for Undecided, and fractions being in lowest terms.
 - That the limits on time and memory stop the work. slow/memory.sh, which is run by hand, fills the
   real 4 GiB, and the other tests use smaller limits.
-- How often the searches succeed.
+- That each equation adds at most one term, and that those come last.
+- How often the searches succeed, including the one for numbers that meet the conditions.
 
 test/answers.py also rechecks printed answers, first lines included, with its own parser and
-arithmetic. It asks known inequalities and random ones, in the spellings that a coach would use.
+arithmetic. It asks known inequalities and random ones, with and without conditions, in the
+spellings that a coach would use.
