@@ -42,7 +42,6 @@ pub fn write_proof(mix: Expression, inequality: Inequality) -> Text {
   if mix is :sum(first, second) and second is not :negated(_) {
     (before, after) = (write_proof(first, inequality), write_proof(second, inequality))
     proof sum_reads_back(before, first, after, second, inequality.names, :term_per_line)
-    proof if check.is_sum_of_terms(mix, inequality) { lines_are_terms(before, after, inequality) }
     return added(before, after, :term_per_line)
   }
 
@@ -64,9 +63,13 @@ fn write_term(term: Expression, inequality: Inequality) -> Text {
     :product(first, second) => {
       (before, after) = (write_term(first, inequality), write_term(second, inequality))
       proof product_reads_back(before, first, after, second, inequality.names, false)
-      proof product_is_term(before, first, inequality)
       proof if check.is_positive_term(term, inequality) {
         factors_are_positive(before, after, inequality)
+      }
+
+      // Whatever multiplies an equation's gap is written as a single term.
+      proof if check.is_gap(second, inequality.given, true) {
+        gap_makes_multiple(before, first, after, inequality)
       }
 
       "{before}*{after}"

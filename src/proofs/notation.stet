@@ -324,24 +324,10 @@ proof fn sum_reads_back(
   }
 }
 
-proof fn lines_are_terms(before: [u8], after: [u8], inequality: Inequality) {
-  require statement.is_sum_of_terms(before, inequality),
-    statement.is_sum_of_terms(after, inequality)
-  claim statement.is_sum_of_terms(before + "\n  + " + after, inequality)
-
-  text = before + "\n  + " + after
-  prove text[..before.size] == before and text[before.size + 5..] == after
-  prove text[before.size..].starts_with("\n  + ")
-}
-
 proof fn factors_are_positive(before: [u8], after: [u8], inequality: Inequality) {
   require statement.is_positive_term(before, inequality),
     statement.is_positive_term(after, inequality)
   claim statement.is_positive_term(before + "*" + after, inequality)
-
-  text = before + "*" + after
-  prove text[..before.size] == before and text[before.size + 1..] == after
-  prove text[before.size] == '*'
 }
 
 proof fn product_is_term(text: [u8], expression: Expression, inequality: Inequality) {
@@ -353,4 +339,12 @@ proof fn product_is_term(text: [u8], expression: Expression, inequality: Inequal
     setting = statement.setting_at(point, inequality)
     prove is_product_in(Context { setting, rest: [] }, text, expression, inequality.names)
   }
+}
+
+proof fn gap_makes_multiple(before: [u8], factor: Expression, gap: [u8], inequality: Inequality) {
+  require reads_as_product(before, factor, inequality.names),
+    statement.is_gap(gap, inequality, true)
+  claim statement.is_multiple(before + "*" + gap, inequality)
+
+  product_is_term(before, factor, inequality)
 }
