@@ -1,23 +1,35 @@
 # Notes
 
 ## Open questions about the spec
-- What should a proof end with when only irrational numbers meet its conditions, as with `x^2 = 2`?
-  Only fractions are shown, so it says that it found no numbers, as it does for impossible ones.
+- What should the second try do when a variable may be negative? The ticket doesn't say, but the sum
+  may then be negative too: `x = x^2/(x)` would prove `x >= 0` given `x^2 = 2`, which is false.
+  Rule 2 comes first, so there's no second try then, and the answer is Undecided.
 
 ## Rules that must always hold
-1. Every proof expands exactly to the difference between the two sides.
+1. Every proof, with its quotients added up, equals the difference between the two sides exactly.
 2. Each term of a proof is plainly at least 0 wherever my conditions hold. It has no negative
    weight, and multiplies a square only by nonnegative variables and the gaps of `>=` and `<=`
-   conditions. Or else it's a polynomial times an equation's gap.
+   conditions. Or else it's a polynomial times an equation's gap. It's divided by the sum of the
+   variables only if each is plainly at least 0, and the proof covers the point where all are 0.
 3. Any numbers shown meet all of my conditions exactly, and a counterexample's really break my
    inequality.
 4. Being unable to find a proof is never reported as my inequality being false.
 5. The answer is about the inequality that I typed. What can't be read as one is refused.
 6. The answer uses just the conditions that I typed, and shows them all.
+7. The second try changes neither the answer nor the speed of a question that the first one settles.
 
 ## Other rules
-- A proof never multiplies the difference by something first, or splits into cases. `>` and `<` are
-  refused, in the inequality and in a condition.
+- When neither a proof nor a counterexample is found, there's a second try, with the difference times
+  the sum of the variables. It gives a proof or Undecided, and never False. Each term of its proof
+  ends with `/` and the sum in parentheses, in the variables' usual order, even if that's `/(x)`.
+- A variable is plainly at least 0 if `--nonneg` names it, or a condition has it alone on one side,
+  and at least or equal to something that plainly is, as in `0 <= a <= 1` or `a >= b >= c >= 0`.
+- If every variable can be 0 at once, a remark under the quotients says that the inequality holds
+  there too. That's checked exactly, and there's no second try if it doesn't.
+- A proof never splits into other cases. `>` and `<` are refused, in the inequality and in a
+  condition.
+- When only irrational numbers meet the conditions, as with `x^2 = 2`, a proof ends with the warning
+  that it found no numbers, as it does for impossible ones.
 - A gap is printed with its sides as they were typed, so that of `b >= 0` is `(b - 0)`. Each
   equation adds at most one term, and those come last, in the order typed.
 - A chain may mix its signs, as in `a <= b = c >= d`. A condition may be repeated, or have no
@@ -43,6 +55,7 @@
 - Degrees that add up to over 1,000,000,000, across all the terms of the inequality and its proof,
   leave it undecided. So does running out of processor time or of 4 GiB of memory, and then the
   runtime also notes on standard error where it stopped.
-- `--time` bounds the search, and by itself the reading, and that of each `--given`. It doesn't
-  bound writing out an Undecided answer, which only shows with a divisor of millions of digits.
+- `--time` bounds both tries together, and by itself the reading, and that of each `--given`. It
+  doesn't bound writing out an Undecided answer, which only shows with a divisor of millions of
+  digits.
 - The same question gets the same answer every time, unless a limit on time or memory cuts it short.
