@@ -1,4 +1,5 @@
 // The searches only propose answers. These checks decide whether one may be given.
+import ./divisor { Divisor }
 import ./expansion
 import ./expression { Expression, Point }
 import ./inequality { Condition, Inequality }
@@ -50,9 +51,13 @@ pub spec fn are_equal_at(first: Expression, second: Expression, point: Point) ->
   a.top * b.bottom == b.top * a.bottom
 }
 
-pub spec fn is_proof(inequality: Inequality, mix: Expression) -> Bool {
-  is_sum_of_terms(mix, inequality)
-    and every point: Point { are_equal_at(inequality.difference(), mix, point) }
+// The mix equals the difference, times the divisor if there's one.
+pub spec fn is_proof(inequality: Inequality, mix: Expression, divisor: Divisor?) -> Bool {
+  if not is_sum_of_terms(mix, inequality) { return false }
+  difference = inequality.difference()
+  over = divisor else return every point: Point { are_equal_at(difference, mix, point) }
+  over.is_safe(inequality)
+    and every point: Point { are_equal_at(:product(over.sum, difference), mix, point) }
 }
 
 pub spec fn is_counterexample(inequality: Inequality, point: Point) -> Bool {
@@ -65,12 +70,18 @@ pub spec fn is_true(inequality: Inequality) -> Bool {
   }
 }
 
-pub fn accepts_proof(inequality: Inequality, mix: Expression) -> Bool {
-  claim if succeeds and result { is_proof(inequality, mix) }
+pub fn accepts_proof(inequality: Inequality, mix: Expression, divisor: Divisor? = none) -> Bool {
+  claim if succeeds and result { is_proof(inequality, mix, divisor) }
   claim if succeeds and result { is_true(inequality) }
 
-  accepted = has_only_plain_terms(mix, inequality)
-    and expansion.expands_to_zero(:sum(inequality.difference(), :negated(mix)))
+  var wanted = inequality.difference()
+  if divisor is some(over) {
+    if Divisor.of(inequality) != over { return false }
+    wanted = :product(over.sum, wanted)
+  }
+
+  accepted =
+    has_only_plain_terms(mix, inequality) and expansion.expands_to_zero(:sum(wanted, :negated(mix)))
   prove every point: Point {
     if accepted and inequality.conditions_hold_at(point) { inequality.holds_at(point) }
   } by {

@@ -65,3 +65,20 @@ test accepted_given {
   "b + 1 >= a", "a = b", "1 + (-1)(a - b)"           => true
   "b - 1 >= a", "a = b", "-1 + (-1)(a - b)"          => false
 }
+
+// Is the mix, over a + b, a proof?
+fn accepted_over_sum(text: Str, nonnegative: Str, given: Str, mix: Str) -> Bool {
+  accepts_proof(asked(text, nonnegative, given), asked("{mix} >= a + b").left, Divisor {
+    sum: asked("a + b >= 0").left,
+    can_be_zero: true,
+  })
+}
+
+test accepted_over_sum {
+  "a^2 + b^2 >= ab", "ab", "", "a a^2 + b b^2"                      => true
+  "a^2 + b^2 >= 2ab", "ab", "", "(a - b)^2"                         => false
+  "a >= -b", "ab", "", "(a + b)^2"                                  => true
+  "a >= -b", "a", "", "(a + b)^2"                                   => false
+  "a + b >= 0", "ab", "(a + b)^2 = a + b", "a + b + 1((a + b)^2 - (a + b))" => true
+  "a + b >= 1", "ab", "(a + b)^2 = a + b", "1((a + b)^2 - (a + b))" => false
+}

@@ -83,7 +83,7 @@ fn conditions(inequality: Inequality) -> Text {
 }
 
 fn identity(inequality: Inequality, mix: Expression) -> Text {
-  proved require check.is_proof(inequality, mix)
+  proved require check.is_proof(inequality, mix, none)
   claim statement.is_identity(result, inequality)
 
   difference = notation.write(inequality.difference(), inequality.names)

@@ -19,7 +19,7 @@ pub type Verdict = proved(mix: Expression, example: Point?) | refuted(Point) | u
 pub fn decide(inequality: Inequality) -> Verdict {
   // A proof is a mix with no negative weight that equals the difference, so the inequality is true.
   claim if succeeds and result is :proved(mix, _) {
-    check.is_proof(inequality, mix) and check.is_true(inequality)
+    check.is_proof(inequality, mix, none) and check.is_true(inequality)
   }
 
   claim if succeeds and result is :proved(_, some(example)) {

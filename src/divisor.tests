@@ -1,0 +1,27 @@
+import ./notation
+import ./samples { asked }
+
+fn described(text: Str, nonnegative: Str, given: Str) -> Text {
+  inequality = asked(text, nonnegative, given)
+  found = Divisor.of(inequality) else return "none"
+  sum = notation.write(found.sum, inequality.names)
+  if found.can_be_zero { "{sum} >= 0" } else { "{sum} > 0" }
+}
+
+test "the sum has every variable, in the usual order" {
+  expect described("x10 + b >= x2 + a", "a b x2 x10", "") == "a + b + x2 + x10 >= 0"
+  expect described("b >= 1", "abc", "abc = 1") == "a + b + c > 0"
+  expect described("x >= 0", "x", "") == "x >= 0"
+  expect described("1 >= 0", "", "") == "none"
+}
+
+test "there's no dividing if any variable may be negative" {
+  expect described("a + b + c >= 3", each("", "ab", "bc", "ac"), "abc = 1") == "none"
+  expect described("a >= 1", "a", "ab = 1") == "none"
+}
+
+test "there's no dividing if the origin is a counterexample" {
+  expect described("a + b >= 1/10^400", "ab", "") == "none"
+  expect described("a + b >= 1", "ab", "a^2 + b^2 = a + b") == "none"
+  expect described("a + b >= 1", "ab", "a^2 + b^2 = a + b + 1/10^400") == "a + b > 0"
+}
