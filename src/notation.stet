@@ -1,6 +1,7 @@
 // Writes expressions with every * and ^ in place, so that the parser or a computer algebra system
 // can read them back.
 import ./check
+import ./divisor { Divisor }
 import ./expression { Exponent, Expression, Names, Point }
 import ./fraction { Fraction }
 import ./inequality { Inequality }
@@ -37,7 +38,9 @@ pub fn write_proof(mix: Expression, inequality: Inequality) -> Text {
   }
 
   claim reads_as_sum(result, mix, inequality.names) and result[0] != '-'
-  claim if check.is_sum_of_terms(mix, inequality) { statement.is_sum_of_terms(result, inequality) }
+  claim if check.is_sum_of_terms(mix, inequality) {
+    statement.is_sum_of_terms(result, inequality, none)
+  }
 
   if mix is :sum(first, second) and second is not :negated(_) {
     (before, after) = (write_proof(first, inequality), write_proof(second, inequality))
@@ -46,6 +49,23 @@ pub fn write_proof(mix: Expression, inequality: Inequality) -> Text {
   }
 
   write_term(mix, inequality)
+}
+
+// Writes a term on each line, and ends each with the divisor.
+pub fn write_quotients(mix: Expression, divisor: Divisor, inequality: Inequality) -> Text {
+  claim reading.spells_quotient(result, mix, divisor.sum, inequality.names)
+  claim if check.is_sum_of_terms(mix, inequality) {
+    statement.is_sum_of_terms(result, inequality, divisor)
+  }
+
+  if mix is :sum(first, second) and second is not :negated(_) {
+    before = write_quotients(first, divisor, inequality)
+    after = write_quotients(second, divisor, inequality)
+    return added(before, after, :term_per_line)
+  }
+
+  (term, sum) = (write_term(mix, inequality), write(divisor.sum, inequality.names))
+  "{term}/({sum})"
 }
 
 fn write_term(term: Expression, inequality: Inequality) -> Text {

@@ -36,3 +36,15 @@ test "a proof has a line for each term, and a gap is one factor even alone" {
   expect write_proof(inequality.left, inequality)
     == "(1 - a)\n  + 2*b*(1 - a)*(a - b)^2\n  + (-a/2)*(a + b - 1)"
 }
+
+test "each quotient ends with the divisor, in parentheses even if it's one variable" {
+  inequality = parser.parse("(1 - a) + 0.5 + 2b(a - b)^2 + (-a/2)(a + b - 1) >= 0")
+  sum = each("a + b", "a")
+  divisor = Divisor { sum: parser.parse("{sum} >= b").left, can_be_zero: false }
+  expect write_quotients(inequality.left, divisor, inequality) == """
+    (1 - a)/({sum})
+      + 1/2/({sum})
+      + 2*b*(a - b)^2/({sum})
+      + (-a/2)*(a + b - 1)/({sum})
+    """
+}

@@ -29,6 +29,28 @@ pub spec fn spells(text: [u8], expression: Expression, names: [Text]) -> Bool {
   }
 }
 
+// The whole text is a formula for the dividend over the divisor, wherever that isn't 0.
+pub spec fn spells_quotient(
+  text: [u8],
+  dividend: Expression,
+  divisor: Expression,
+  names: [Text],
+) -> Bool {
+  every setting: Setting {
+    if setting.names == names and divisor.value_at(setting.point).top != 0 {
+      read_formula(text, setting) is some(quotient)
+        and are_equal(
+          quotient.value,
+          meaning_of(dividend, setting).times(meaning_of(divisor, setting).inverted()).value,
+        )
+    }
+  }
+}
+
+pub spec fn are_equal(a: Ratio, b: Ratio) -> Bool {
+  a.bottom > 0 and b.bottom > 0 and a.top * b.bottom == b.top * a.bottom
+}
+
 // Returns none unless the whole text is a formula.
 pub spec fn read_formula(text: [u8], setting: Setting) -> Meaning? {
   read = try read_sum(text, setting)
@@ -88,6 +110,12 @@ pub spec fn read_more_factors(so_far: Meaning, text: [u8], setting: Setting) -> 
   if text.starts_with("*") {
     next = try read_power(text[1..], setting)
     return read_more_factors(so_far.times(next.meaning), next.rest, setting)
+  }
+
+  if text.starts_with("/(") {
+    next = try read_power(text[1..], setting)
+    if next.meaning.value.top == 0 { return none }
+    return read_more_factors(so_far.times(next.meaning.inverted()), next.rest, setting)
   }
 
   if text.starts_with("/") {
@@ -176,6 +204,11 @@ pub spec fn Meaning.times(self, other: Meaning) -> Meaning {
     value: Ratio { top: a.top * b.top, bottom: a.bottom * b.bottom },
     is_positive_mix: @is_positive_mix and other.is_positive_mix,
   }
+}
+
+pub spec fn Meaning.inverted(self) -> Meaning {
+  sign = if @value.top < 0 { -1 } else { 1 }
+  Meaning { ..self, value: Ratio { top: sign * @value.bottom, bottom: sign * @value.top } }
 }
 
 pub spec fn Meaning.raised(self, exponent: Int) -> Meaning {

@@ -84,7 +84,7 @@ fn conditions(inequality: Inequality) -> Text {
 
 fn identity(inequality: Inequality, mix: Expression) -> Text {
   proved require check.is_proof(inequality, mix, none)
-  claim statement.is_identity(result, inequality)
+  claim statement.is_identity(result, inequality, none)
 
   difference = notation.write(inequality.difference(), inequality.names)
   squares = notation.write_proof(mix, inequality)

@@ -1,8 +1,9 @@
 // What the whole text of an answer has to state, for a coach to rely on it. Only claims use this.
 import ./check
+import ./divisor { Divisor }
 import ./expression { Point, Ratio }
 import ./inequality { Condition, Inequality }
-import ./reading { Setting }
+import ./reading { Setting, are_equal }
 
 // Some part of an answer's text.
 pub spec data Part { bytes: List<u8> }
@@ -87,11 +88,26 @@ pub spec fn admits_neither(text: [u8], inequality: Inequality) -> Bool {
 }
 
 pub spec fn shows_proof(text: [u8], inequality: Inequality) -> Bool {
-  any identity: Part, ending: Part {
-    is_identity(identity.bytes, inequality)
+  any argument: Part, ending: Part {
+    is_argument(argument.bytes, inequality)
       and ends_proof(ending.bytes, inequality)
-      and is_answer(text, "Proved", inequality, identity.bytes + ending.bytes)
+      and is_answer(text, "Proved", inequality, argument.bytes + ending.bytes)
   }
+}
+
+// It's an identity. If that has a divisor, it says nothing where the divisor is 0, so a remark has
+// to.
+pub spec fn is_argument(text: [u8], inequality: Inequality) -> Bool {
+  is_identity(text, inequality, none) or any identity: Part, divisor: Divisor {
+    divisor.is_safe(inequality)
+      and is_identity(identity.bytes, inequality, divisor)
+      and text == identity.bytes + remark_on(divisor)
+  }
+}
+
+pub spec fn remark_on(divisor: Divisor) -> [u8] {
+  if not divisor.can_be_zero { return [] }
+  "\n\nThe divisor is 0 only where every variable is 0, and the inequality holds there too.".bytes
 }
 
 // If conditions are given, the text shows numbers that meet them all, or else warns that none may.
@@ -111,13 +127,17 @@ pub spec fn gives_example(text: [u8], names: [Text], point: Point) -> Bool {
   }
 }
 
-// The text is two formulas with = between them. Whatever the variables are, the first is the
-// difference between the sides, and the second has the same value. It's a sum of plain terms.
-pub spec fn is_identity(text: [u8], inequality: Inequality) -> Bool {
+// The text is two formulas with = between them. Whatever the variables are, unless they make a
+// divisor 0, the first is the difference between the sides, and the second has the same value. It's
+// a sum of plain terms.
+pub spec fn is_identity(text: [u8], inequality: Inequality, divisor: Divisor?) -> Bool {
   any first: Part, second: Part {
     text == first.bytes + "\n  = " + second.bytes
-      and is_sum_of_terms(second.bytes, inequality)
-      and every point: Point { is_identity_at(point, first.bytes, second.bytes, inequality) }
+      and is_sum_of_terms(second.bytes, inequality, divisor)
+      and every point: Point {
+        (divisor is some(over) and over.sum.value_at(point).top == 0)
+          or is_identity_at(point, first.bytes, second.bytes, inequality)
+      }
   }
 }
 
@@ -137,15 +157,33 @@ pub spec fn setting_at(point: Point, inequality: Inequality) -> Setting {
   Setting { names: inequality.names, nonnegative: inequality.nonnegative, point }
 }
 
-// Each line is a positive term, or a multiple of an equation's gap.
-pub spec fn is_sum_of_terms(text: [u8], inequality: Inequality) -> Bool {
+// Each line is a plain term, over the divisor if there's one.
+pub spec fn is_sum_of_terms(text: [u8], inequality: Inequality, divisor: Divisor?) -> Bool {
   decreases text.size
 
-  is_positive_term(text, inequality) or is_multiple(text, inequality) or any at in 0..text.size {
-    text[at..].starts_with("\n  + ")
-      and is_sum_of_terms(text[..at], inequality)
-      and is_sum_of_terms(text[at + 5..], inequality)
+  is_line = if divisor is some(over) {
+    is_quotient(text, inequality, over)
+  } else {
+    is_plain_term(text, inequality)
   }
+
+  is_line or any at in 0..text.size {
+    text[at..].starts_with("\n  + ")
+      and is_sum_of_terms(text[..at], inequality, divisor)
+      and is_sum_of_terms(text[at + 5..], inequality, divisor)
+  }
+}
+
+pub spec fn is_quotient(text: [u8], inequality: Inequality, divisor: Divisor) -> Bool {
+  any term: Part, sum: Part {
+    text == term.bytes + "/(" + sum.bytes + ")"
+      and is_plain_term(term.bytes, inequality)
+      and reading.spells(sum.bytes, divisor.sum, inequality.names)
+  }
+}
+
+pub spec fn is_plain_term(text: [u8], inequality: Inequality) -> Bool {
+  is_positive_term(text, inequality) or is_multiple(text, inequality)
 }
 
 // It multiplies positive mixes and the gaps of >= and <= conditions.
@@ -230,8 +268,4 @@ pub spec fn gives_value(text: [u8], label: [u8], value: Ratio) -> Bool {
     reading.read_formula(number, Setting { names: [], nonnegative: [], point }) is some(meaning)
       and are_equal(meaning.value, value)
   }
-}
-
-pub spec fn are_equal(a: Ratio, b: Ratio) -> Bool {
-  a.bottom > 0 and b.bottom > 0 and a.top * b.bottom == b.top * a.bottom
 }
