@@ -48,17 +48,78 @@ test "an inequality may begin with a minus sign" with scenarios {
     """)
 }
 
-test "Schur's inequality is true but has no such proof, and isn't called false" with scenarios {
+test "Schur's inequality is proved by quotients, with a remark on their divisor" with scenarios {
   expect_answer(
     "a(a-b)(a-c)+b(b-a)(b-c)+c(c-a)(c-b)>=0 --nonneg {each("all", "a,b --nonneg c")}",
-    3,
+    0,
     """
-      Undecided: a*(a - b)*(a - c) + b*(b - a)*(b - c) + c*(c - a)*(c - b) >= 0
+      Proved: a*(a - b)*(a - c) + b*(b - a)*(b - c) + c*(c - a)*(c - b) >= 0
       for all a, b, c >= 0
 
-      Found neither a proof nor a counterexample. It may be true, or it may be false.
+      a*(a - b)*(a - c) + b*(b - a)*(b - c) + c*(c - a)*(c - b) - 0
+        = a*b*(a - b)^2/(a + b + c)
+        + a*c*(a - c)^2/(a + b + c)
+        + b*c*(b - c)^2/(a + b + c)
+        + 1/2*(a^2 - a*b + b*c - c^2)^2/(a + b + c)
+        + 1/2*(a^2 - a*c - b^2 + b*c)^2/(a + b + c)
+        + 1/2*(a*b - a*c - b^2 + c^2)^2/(a + b + c)
+
+      The divisor is 0 only where every variable is 0, and the inequality holds there too.
       """,
   )
+}
+
+test "quotients need no remark if the conditions keep their divisor from 0" with scenarios {
+  expect_answer("a+b+c>=3 --nonneg all --given abc=1", 0, """
+    Proved: a + b + c >= 3
+    for all a, b, c >= 0
+    given a*b*c = 1
+
+    a + b + c - 3
+      = a*b*(c - 1)^2/(a + b + c)
+      + a*c*(b - 1)^2/(a + b + c)
+      + b*c*(a - 1)^2/(a + b + c)
+      + 1/2*(a + b - 2)^2/(a + b + c)
+      + 1/2*(a + c - 2)^2/(a + b + c)
+      + 1/2*(b + c - 2)^2/(a + b + c)
+      + (-a - b - c + 6)*(a*b*c - 1)/(a + b + c)
+
+    The conditions hold at a = 1, b = 1, c = 1
+    """)
+}
+
+test "what the first try settles has no quotients" with scenarios {
+  expect_answer("(a+b)(b+c)(c+a)>=8abc --nonneg all", 0, """
+    Proved: (a + b)*(b + c)*(c + a) >= 8*a*b*c
+    for all a, b, c >= 0
+
+    (a + b)*(b + c)*(c + a) - 8*a*b*c
+      = a*(b - c)^2
+      + b*(a - c)^2
+      + c*(a - b)^2
+    """)
+}
+
+test "what the first try refutes is still false" with scenarios {
+  expect_answer("a+b+c>=4 --nonneg all --given abc=1", 1, """
+    False: a + b + c >= 4
+    for all a, b, c >= 0
+    given a*b*c = 1
+
+    At a = 1, b = 1, c = 1
+      left side  = 3
+      right side = 4
+    """)
+}
+
+test "what's true but is proved by neither try isn't called false" with scenarios {
+  expect_answer("a+b+c+d+e>=5 --nonneg all --given abcde=1", 3, """
+    Undecided: a + b + c + d + e >= 5
+    for all a, b, c, d, e >= 0
+    given a*b*c*d*e = 1
+
+    Found neither a proof nor a counterexample. It may be true, or it may be false.
+    """)
 }
 
 test "a degree that's too large leaves it undecided" with scenarios {

@@ -1,5 +1,6 @@
 // Words a verdict for the coach.
 import ./check
+import ./divisor { Divisor }
 import ./expression { Expression, Names, Point, Ratio }
 import ./fraction { Fraction }
 import ./inequality { Condition, Inequality }
@@ -27,8 +28,8 @@ pub fn answer(inequality: Inequality) -> Report {
   claim if succeeds { result.is_right(inequality) }
 
   match solver.decide(inequality) {
-    :proved(mix, example) => {
-      report(:proved, inequality, identity(inequality, mix) + ending(inequality, example))
+    :proved(mix, divisor, example) => {
+      report(:proved, inequality, argument(inequality, mix, divisor) + ending(inequality, example))
     }
     :refuted(point) => report(:refuted, inequality, counterexample(inequality, point))
     :undecided => undecided(inequality, "Found neither a proof nor a counterexample.")
@@ -82,14 +83,36 @@ fn conditions(inequality: Inequality) -> Text {
   if groups.is_empty() { "" } else { "\nfor all {groups.join(" and all ")}" }
 }
 
-fn identity(inequality: Inequality, mix: Expression) -> Text {
-  proved require check.is_proof(inequality, mix, none)
-  claim statement.is_identity(result, inequality, none)
+fn argument(inequality: Inequality, mix: Expression, divisor: Divisor?) -> Text {
+  proved require check.is_proof(inequality, mix, divisor)
+  claim statement.is_argument(result, inequality)
+
+  text = identity(inequality, mix, divisor)
+  if divisor is some(over) { text + remark(over) } else { text }
+}
+
+// Quotients say nothing where their divisor is 0, so a proof accounts for that point.
+fn remark(divisor: Divisor) -> Text {
+  claim result == statement.remark_on(divisor)
+
+  if not divisor.can_be_zero { return "" }
+  "\n\nThe divisor is 0 only where every variable is 0, and the inequality holds there too."
+}
+
+fn identity(inequality: Inequality, mix: Expression, divisor: Divisor?) -> Text {
+  proved require check.is_proof(inequality, mix, divisor)
+  claim statement.is_identity(result, inequality, divisor)
 
   difference = notation.write(inequality.difference(), inequality.names)
-  squares = notation.write_proof(mix, inequality)
+  squares = if divisor is some(over) {
+    notation.write_quotients(mix, over, inequality)
+  } else {
+    notation.write_proof(mix, inequality)
+  }
+
   prove every point: Point {
-    statement.is_identity_at(point, difference, squares, inequality)
+    (divisor is some(over) and over.sum.value_at(point).top == 0)
+      or statement.is_identity_at(point, difference, squares, inequality)
   }
 
   "{difference}\n  = {squares}"

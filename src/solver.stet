@@ -3,6 +3,8 @@ import ./candidates { Round }
 import ./check
 import ./completion
 import ./descent
+import ./divisor { Divisor }
+import ./expansion
 import ./expression { Expression, Point }
 import ./family { Family }
 import ./grid
@@ -13,16 +15,21 @@ import ./mix
 import ./problem { Problem }
 import ./symmetry { Symmetry }
 
-// A proof comes with an example of numbers that meet the conditions, if any were found.
-pub type Verdict = proved(mix: Expression, example: Point?) | refuted(Point) | undecided
+// A proof may divide its mix by the sum of the variables. It comes with an example of numbers that
+// meet the conditions, if any were found.
+pub type Verdict =
+  | proved(mix: Expression, divisor: Divisor?, example: Point?)
+  | refuted(Point)
+  | undecided
 
 pub fn decide(inequality: Inequality) -> Verdict {
-  // A proof is a mix with no negative weight that equals the difference, so the inequality is true.
-  claim if succeeds and result is :proved(mix, _) {
-    check.is_proof(inequality, mix, none) and check.is_true(inequality)
+  // A proof is a mix with no negative weight that, over any divisor, equals the difference. So the
+  // inequality is true.
+  claim if succeeds and result is :proved(mix, divisor, _) {
+    check.is_proof(inequality, mix, divisor) and check.is_true(inequality)
   }
 
-  claim if succeeds and result is :proved(_, some(example)) {
+  claim if succeeds and result is :proved(_, _, some(example)) {
     inequality.conditions_hold_at(example)
   }
 
@@ -31,11 +38,13 @@ pub fn decide(inequality: Inequality) -> Verdict {
     check.is_counterexample(inequality, point) and not check.is_true(inequality)
   }
 
-  verdict = propose(Problem.of(inequality))
+  problem = Problem.of(inequality)
+  var verdict = propose(problem)
+  if verdict is :undecided { verdict = propose_quotients(inequality, problem) }
   is_accepted = match verdict {
-    :proved(mix, none) => check.accepts_proof(inequality, mix)
-    :proved(mix, some(example)) => {
-      check.accepts_proof(inequality, mix) and check.meets_conditions(inequality, example)
+    :proved(mix, divisor, none) => check.accepts_proof(inequality, mix, divisor)
+    :proved(mix, divisor, some(example)) => {
+      check.accepts_proof(inequality, mix, divisor) and check.meets_conditions(inequality, example)
     }
     :refuted(point) => check.accepts_counterexample(inequality, point)
     :undecided => true
@@ -61,10 +70,18 @@ fn propose(problem: Problem) -> Verdict {
   }
 
   if found is some(mix) {
-    :proved(mix, findings.example else descent.example(problem))
+    :proved(mix, none, findings.example else descent.example(problem))
   } else {
     :undecided
   }
+}
+
+// The second try, which is for a proof of the difference times the sum of the variables.
+fn propose_quotients(inequality: Inequality, problem: Problem) -> Verdict {
+  divisor = Divisor.of(inequality) else return :undecided
+  target = problem.target.mul(expansion.multiply_out(divisor.sum).polynomial)
+  :proved(mix, _, example) = propose(Problem { ..problem, target }) else return :undecided
+  :proved(mix, divisor, example)
 }
 
 // Tries simple squares first, since they make the proofs that are easiest to read.
@@ -83,7 +100,7 @@ fn find_proof(problem: Problem, zeros: [Point]) -> Expression? {
 // The search reaches further with fewer conditions, so one that isn't needed mustn't get in its
 // way.
 fn proof_from_fewer(problem: Problem) -> Expression? {
-  if propose(problem.relaxed()) is :proved(found, _) { found } else { none }
+  if propose(problem.relaxed()) is :proved(found, _, _) { found } else { none }
 }
 
 fn proof_from_conditions(problem: Problem, zeros: [Point]) -> Expression? {

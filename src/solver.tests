@@ -6,7 +6,8 @@ import ./samples { Place, Shape, Small, SmallPositive, Variable, asked }
 fn proof_of(text: Str, nonnegative: Str) -> Text {
   inequality = asked(text, nonnegative)
   match decide(inequality) {
-    :proved(found, _) => notation.write(found, inequality.names)
+    :proved(found, none, _) => notation.write(found, inequality.names)
+    :proved(_, some(_), _) => "quotients"
     :refuted(_) => "false"
     :undecided => "undecided"
   }
@@ -34,7 +35,7 @@ test "Vasc's inequality, whose sides are equal at irrational points, gets its kn
       + " + 1/2*(a*b - 2*a*c - b^2 + b*c + c^2)^2"
 }
 
-fn is_proved(text: Str) -> Bool { decide(asked(text)) is :proved(_, _) }
+fn is_proved(text: Str) -> Bool { decide(asked(text)) is :proved(_, none, _) }
 
 test is_proved {
   "(a + b)^4 + (b + c)^4 + (c + a)^4 >= 4/7 (a^4 + b^4 + c^4)" => true
@@ -66,7 +67,7 @@ test "a mix of simple squares is always proved" (
     "{weight}/3 {names[multiplier]}({p}{names[x]} + {q}{names[y]})^2"
   })
 
-  expect decide(asked("{terms.join(" + ")} >= 0", "abc")) is :proved(_, _)
+  expect decide(asked("{terms.join(" + ")} >= 0", "abc")) is :proved(_, none, _)
 }
 
 // A search that proposed a wrong answer would fail its check, and panic.
@@ -84,7 +85,7 @@ test "any inequality gets an answer that a sample point agrees with" (
     nonnegative: nonnegative.map(variable => Size(variable)),
   }
 
-  if decide(inequality) is :proved(_, _) {
+  if decide(inequality) is :proved(_, _, _) {
     expect not check.accepts_counterexample(inequality, place.point())
   }
 }
@@ -92,7 +93,8 @@ test "any inequality gets an answer that a sample point agrees with" (
 fn proof_given(text: Str, nonnegative: Str, given: Str) -> Text {
   inequality = asked(text, nonnegative, given)
   match decide(inequality) {
-    :proved(found, _) => notation.write_proof(found, inequality).replace("\n  ", " ")
+    :proved(found, none, _) => notation.write_proof(found, inequality).replace("\n  ", " ")
+    :proved(_, some(_), _) => "quotients"
     :refuted(_) => "false"
     :undecided => "undecided"
   }
@@ -109,7 +111,7 @@ test proof_given {
 }
 
 fn is_proved_given(text: Str, given: Str) -> Bool {
-  decide(asked(text, "abcd", given)) is :proved(_, some(_))
+  decide(asked(text, "abcd", given)) is :proved(_, none, some(_))
 }
 
 test "each equation adds at most one term, at the end" {
@@ -129,6 +131,23 @@ test is_proved_given {
   "a+b+c <= 3", "a^2+b^2+c^2=3"                                  => true
   "a^2b(a-b)+b^2c(b-c)+c^2a(c-a) >= 0", "a+b>=c; b+c>=a; c+a>=b" => true
   "a(a-b)(a-c)+b(b-c)(b-a)+c(c-a)(c-b) >= 0", "a>=b>=c"          => true
+}
+
+test "the second try proves what the first can't" {
+  (text, given) = each(
+    ("a^2b + b^2c + c^2a >= 3abc", ""),
+    ("(a + b + c + d + e)^2 >= 4(ab + bc + cd + de + ea)", ""),
+    ("ab + bc + ca - abc <= 2", "a^2 + b^2 + c^2 + abc = 4"),
+    ("(a + b + c)/3 >= 1", "abc = 1"),
+  )
+
+  expect proof_given(text, "abcde", given) == "quotients"
+}
+
+test "what's false isn't proved, though the sum times its difference is never negative" {
+  expect proof_given("x >= 0", "", "x^2 = 2") == "undecided"
+  expect proof_given("x + y >= 0", "x", "(x + y)^2 = 2") == "undecided"
+  expect proof_given("x + y >= 1", "xy", "(x + y)^2 = x + y") == "false"
 }
 
 // A search that proposed a wrong answer would fail its check, and panic.
@@ -157,7 +176,7 @@ test "any conditions that a point meets get an answer that the point agrees with
   }
 
   expect check.meets_conditions(inequality, point)
-  if decide(inequality) is :proved(_, _) {
+  if decide(inequality) is :proved(_, _, _) {
     expect not check.accepts_counterexample(inequality, point)
   }
 }

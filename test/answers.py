@@ -14,6 +14,7 @@ from collections import Counter
 from fractions import Fraction
 
 PROVED, FALSE, UNDECIDED = 0, 1, 3
+REMARK = "The divisor is 0 only where every variable is 0, and the inequality holds there too."
 
 
 def parse(text):
@@ -124,16 +125,18 @@ def check_heading(lines, question, names, nonnegative, conditions, context):
         check_pair(line.removeprefix("given "), *condition, context)
 
 
-def check_proof(lines, difference, nonnegative, conditions, context):
+def check_proof(lines, divisor, difference, nonnegative, conditions, context):
+    """`divisor` is what each term ends with, which is nothing or a / and a sum."""
     assert expand(parse(lines[0])) == expand(difference), context
-    total = {}
+    total, terms = {}, []
     for at, line in enumerate(lines[1:]):
-        assert line.startswith("  + " if at else "  = "), context
-        total = add(total, expand(parse(line[4:])))
-    assert total == expand(difference), context
+        assert line.startswith("  + " if at else "  = ") and line.endswith(divisor), context
+        assert not divisor or isinstance(parse(line[4:]).op, ast.Div), context
+        terms.append(line[4:].removesuffix(divisor))
+        total = add(total, expand(parse(terms[-1])))
+    assert total == multiply(expand(difference), expand(parse(divisor[1:] or "1"))), context
 
     # From the end, each equation may account for one term.
-    terms = [line[4:] for line in lines[1:]]
     unused = [expand(gap(*each)) for each in conditions if each[1] == "="]
     while terms:
         match parse(terms[-1]):
@@ -148,14 +151,27 @@ def check_proof(lines, difference, nonnegative, conditions, context):
         assert isinstance(parse(f"{term}*1").op, ast.Mult), context  # Even a lone gap is a factor.
 
 
+def holds_at(condition, values):
+    value = expand(gap(*condition), values).get((), 0)
+    return value == 0 if condition[1] == "=" else value >= 0
+
+
+def check_divisor(remarks, question, names, nonnegative, conditions, context):
+    """The sum mustn't be negative, and a remark has to account for the point where it's 0."""
+    assert set(nonnegative) == set(names), context
+    origin = dict.fromkeys(names, 0)
+    if all(holds_at(condition, origin) for condition in conditions):
+        assert holds_at(pairs_in([question])[0], origin) and remarks == [[REMARK]], context
+    else:
+        assert not remarks, context
+
+
 def checked_point(text, names, nonnegative, conditions, context):
     """Returns the values that the text gives, which have to meet every condition."""
     pairs = [each.split(" = ") for each in text.split(", ")] if names else []
     values = {name: Fraction(value) for name, value in pairs}
     assert list(values) == names and all(values[name] >= 0 for name in nonnegative), context
-    for condition in conditions:
-        value = expand(gap(*condition), values).get((), 0)
-        assert value == 0 if condition[1] == "=" else value >= 0, context
+    assert all(holds_at(condition, values) for condition in conditions), context
     return values
 
 
@@ -181,10 +197,16 @@ def answer(question, nonnegative, rng=None, given=(), is_possible=True):
     left, relation, right = pairs_in([question])[0]
     difference = gap(left, relation, right)
     heading = run.stdout.split(":")[0]
+    divisor = f"/({' + '.join(names)})"
+    if run.returncode == PROVED and lines[-1].endswith(divisor):
+        remarks = [ending.pop(0)] if len(ending) > bool(given) else []
+        check_divisor(remarks, question, names, nonnegative, conditions, context)
+    else:
+        divisor = ""
     assert len(ending) == (run.returncode == PROVED and bool(given)), context
     if run.returncode == PROVED:
         assert heading == "Proved", context
-        check_proof(lines, difference, nonnegative, conditions, context)
+        check_proof(lines, divisor, difference, nonnegative, conditions, context)
         if given and is_possible:
             [[line]] = ending
             assert line.startswith("The conditions hold at "), context
@@ -222,10 +244,10 @@ KNOWN = [
     (FALSE, "ab", "a^3 + b^3 + c^3 >= 3*a*b*c"),
     (FALSE, "", "(x^2 - 2)^2 >= 1/10^12"),
     (FALSE, "abc", "a^3 + b^3 + c^3 - 3*a*b*c >= 440367/100000*(a - b)*(b - c)*(c - a)"),
-    # Motzkin's and Schur's are true but aren't such mixes, until they're multiplied by something.
+    # Motzkin's and Schur's aren't such mixes until they're multiplied. The second try does Schur's.
     (UNDECIDED, "", "x^4*y^2 + x^2*y^4 + 1 >= 3*x^2*y^2"),
     (PROVED, "", "(x^2 + y^2 + 1)*(x^4*y^2 + x^2*y^4 + 1 - 3*x^2*y^2) >= 0"),
-    (UNDECIDED, "abc", "a*(a - b)*(a - c) + b*(b - a)*(b - c) + c*(c - a)*(c - b) >= 0"),
+    (PROVED, "abc", "a*(a - b)*(a - c) + b*(b - a)*(b - c) + c*(c - a)*(c - b) >= 0"),
     (PROVED, "abc", "(a + b + c)*(a*(a - b)*(a - c) + b*(b - a)*(b - c) + c*(c - a)*(c - b)) >= 0"),
 ]
 
@@ -260,9 +282,30 @@ KNOWN_GIVEN = [
     (FALSE, "abc", "a + b + c <= 1.732", ["a^2 + b^2 + c^2 = 1"]),
     (FALSE, "abc", "a + b + c >= 1.74", ["a*b + b*c + c*a = 1"]),
     (FALSE, "abc", "a^2 + b^2 + c^2 + 4*a*b*c >= 0.4815", [*TRIANGLE, "a + b + c = 1"]),
-    # The first is true but has no such proof. The second fails, but only at irrational numbers.
-    (UNDECIDED, "abc", "a + b + c >= 3", ["a*b*c = 1"]),
+    # The first needs the second try. The other fails, but only at irrational numbers.
+    (PROVED, "abc", "a + b + c >= 3", ["a*b*c = 1"]),
     (UNDECIDED, "", "a + b <= 1", ["a^2 + b^2 = 3"]),
+]
+
+# The first try settles none of these.
+SECOND_TRY = [
+    (PROVED, "abc", "a^2*b + b^2*c + c^2*a >= 3*a*b*c", []),
+    (PROVED, "abcde", "(a + b + c + d + e)^2 >= 4*(a*b + b*c + c*d + d*e + e*a)", []),
+    (PROVED, "abc", "a^2*b + b^2*c + c^2*a + a*b*c <= 4/27*(a + b + c)^3", []),
+    (PROVED, "abcd", "a^4*b + b^4*c + c^4*d + d^4*a >= a*b*c*d*(a + b + c + d)", []),
+    (PROVED, "abc", "a*b + b*c + c*a - a*b*c <= 2", ["a^2 + b^2 + c^2 + a*b*c = 4"]),
+    (PROVED, "abc", "a^2*b + b^2*c + c^2*a <= 2 + a*b*c", SPHERE),
+    # These fail, but only at irrational numbers. The sum times the last two is a square.
+    (UNDECIDED, "ab", "a + b <= 1", ["a^2 + b^2 = 3"]),
+    (UNDECIDED, "", "a + b >= 0", ["a^2 + b^2 = 3"]),
+    (UNDECIDED, "a", "a + b >= 0", ["a^2 + b^2 = 3"]),
+    # These are true. Both tries miss the first. The other is planted, and has no second try. The
+    # first misses its proof, since the numerical solution is singular and can't be narrowed.
+    (UNDECIDED, "abcde", "a + b + c + d + e >= 5", ["a*b*c*d*e = 1"]),
+    (UNDECIDED, "a",
+     "c^2 + (2*a + 2*c + 4)^2 + (b + c)^2*(2 - 3*c) + (c - b)^2*(b + 2*b^2 + a*c - 10/9)"
+     " + 16*(a + c)^2*(a*c + 3*a*b - a - 11/9) + a^2 + b^2 + c^2 >= 0",
+     ["3*c <= 2", "b + 2*b^2 + a*c >= 10/9", "a*c + 3*a*b - a >= 11/9"]),
 ]
 
 
@@ -330,6 +373,11 @@ def check_conditions(rng):
         assert answer(question, nonnegative, rng, given) == expected, (question, given)
 
 
+def check_second_try(rng):
+    for expected, nonnegative, question, given in SECOND_TRY:
+        assert answer(question, nonnegative, rng, given) == expected, question
+
+
 def main():
     typist = random.Random(2)
     for expected, nonnegative, question in KNOWN:
@@ -337,6 +385,7 @@ def main():
         assert answer(question, nonnegative, typist) == expected, question
     check_reading(typist)
     check_conditions(random.Random(3))
+    check_second_try(random.Random(4))
 
     rng = random.Random(1)
     for _ in range(60):

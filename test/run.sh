@@ -30,6 +30,11 @@ expect_text out 'Found neither'
 expect_exit 3 "$PROGRAM" --time 1s '(a + b + c)^400 >= 3^999999999'
 expect_text out 'Ran out of time after 1s'
 
+# The first try gives up on this within a second, and the second takes over a minute.
+expect_exit 3 timeout 30 "$PROGRAM" --time 3s --nonneg all \
+  'a^7b + 2b^7c + 3c^7d + 4d^7a + (a - b)^2(c - 2d)^6 >= a^2b^2c^2d^2'
+expect_text out 'Ran out of time after 3s'
+
 expect_exit 2 "$PROGRAM" --time 1s 'x/3^999999999 >= 0'
 expect_text err 'too large to work out'
 
