@@ -120,7 +120,7 @@ fn is_given(gap: Expression, given: [Condition], of_equation: Bool) -> Bool {
   given.any(condition => (condition.comparison == :equal) == of_equation and gap == condition.gap())
 }
 
-fn has_no_negative_part(mix: Expression, nonnegative: [Size]) -> Bool {
+pub fn has_no_negative_part(mix: Expression, nonnegative: [Size]) -> Bool {
   claim result == is_positive_mix(mix, nonnegative)
 
   match mix {

@@ -5,7 +5,7 @@
 // of its own.
 import ./check
 import ./expression { Expression, Point }
-import ./inequality { Inequality }
+import ./inequality { Condition, Inequality }
 
 // The sum can be zero if the origin meets the conditions.
 pub data Divisor { sum: Expression, can_be_zero: Bool }
@@ -29,10 +29,8 @@ pub fn Divisor.of(inequality: Inequality) -> Divisor? {
   claim if result is some(found) { found.is_safe(inequality) }
 
   variables = List<Size>.filled_by(inequality.names.size, variable => variable)
-  if variables.is_empty() or not variables.all(variable => inequality.nonnegative.has(variable)) {
-    return none
-  }
-
+  known = never_negative(inequality)
+  if variables.is_empty() or not variables.all(variable => known.has(variable)) { return none }
   if check.accepts_counterexample(inequality, origin()) { return none }
   Divisor {
     sum: expression.sum_of(variables.map(variable => :variable(variable))),
@@ -41,3 +39,29 @@ pub fn Divisor.of(inequality: Inequality) -> Divisor? {
 }
 
 fn origin() -> Point { Point.of([]) }
+
+// Returns the nonnegative variables, and those that conditions such as a >= b >= 0 make so.
+fn never_negative(inequality: Inequality) -> List<Size> {
+  var known = copy inequality.nonnegative
+  while next_nonnegative(inequality.given, known) is some(variable) { known.push(variable) }
+  known
+}
+
+// Returns another variable that a condition says is at least a positive mix of the known ones.
+fn next_nonnegative(given: [Condition], known: [Size]) -> Size? {
+  for Condition { left, comparison, right } in given {
+    if comparison != :at_most and newly_bounded(left, right, known) is some(found) { return found }
+    if comparison != :at_least and newly_bounded(right, left, known) is some(found) { return found }
+  }
+
+  none
+}
+
+fn newly_bounded(greater: Expression, lesser: Expression, known: [Size]) -> Size? {
+  :variable(variable) = greater else return none
+  if not known.has(variable) and check.has_no_negative_part(lesser, known) {
+    variable
+  } else {
+    none
+  }
+}

@@ -20,6 +20,26 @@ test "there's no dividing if any variable may be negative" {
   expect described("a >= 1", "a", "ab = 1") == "none"
 }
 
+fn may_divide(nonnegative: Str, given: Str) -> Bool {
+  Divisor.of(asked("a^2 >= -b^2", nonnegative, given)) is not none
+}
+
+test may_divide {
+  "", "a >= 0; 0 <= b"     => true
+  "", "a >= b >= 1/2"      => true
+  "", "0 <= a <= b <= 1"   => true
+  "a", "b = 2a + 1"        => true
+  "a", "(a - 1)^2 = b"     => true
+  "", "a >= 0"             => false
+  "", "a >= 0; b <= 0"     => false
+  "", "a >= 0; b >= -1"    => false
+  "", "a >= b >= a"        => false
+  "a", "a >= b"            => false
+  "a", "b = a - 1"         => false
+  "a", "b >= ab"           => false
+  "ab", "c >= d; d^2 >= 0" => false
+}
+
 test "there's no dividing if the origin is a counterexample" {
   expect described("a + b >= 1/10^400", "ab", "") == "none"
   expect described("a + b >= 1", "ab", "a^2 + b^2 = a + b") == "none"

@@ -158,7 +158,13 @@ def holds_at(condition, values):
 
 def check_divisor(remarks, question, names, nonnegative, conditions, context):
     """The sum mustn't be negative, and a remark has to account for the point where it's 0."""
-    assert set(nonnegative) == set(names), context
+    known = set(nonnegative)
+    for _ in names:
+        for left, sign, right in conditions:
+            for greater, lesser, wrong_way in (left, right, "<="), (right, left, ">="):
+                if sign != wrong_way and is_positive_term(parse(lesser), known, []):
+                    known.add(greater.strip())
+    assert known >= set(names), context
     origin = dict.fromkeys(names, 0)
     if all(holds_at(condition, origin) for condition in conditions):
         assert holds_at(pairs_in([question])[0], origin) and remarks == [[REMARK]], context
@@ -295,6 +301,8 @@ SECOND_TRY = [
     (PROVED, "abcd", "a^4*b + b^4*c + c^4*d + d^4*a >= a*b*c*d*(a + b + c + d)", []),
     (PROVED, "abc", "a*b + b*c + c*a - a*b*c <= 2", ["a^2 + b^2 + c^2 + a*b*c = 4"]),
     (PROVED, "abc", "a^2*b + b^2*c + c^2*a <= 2 + a*b*c", SPHERE),
+    (PROVED, "", "a + b + c >= 3", ["a*b*c = 1", "a >= 0", "b >= 0", "0 <= c"]),
+    (PROVED, "ab", "a^2*b + b^2*c + c^2*a >= 3*a*b*c", ["c >= 0"]),
     # These fail, but only at irrational numbers. The sum times the last two is a square.
     (UNDECIDED, "ab", "a + b <= 1", ["a^2 + b^2 = 3"]),
     (UNDECIDED, "", "a + b >= 0", ["a^2 + b^2 = 3"]),
