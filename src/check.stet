@@ -156,18 +156,19 @@ proof fn positive_term_is_nonnegative(inequality: Inequality, term: Expression, 
       positive_term_is_nonnegative(inequality, second, point)
     }
     :sum(_, :negated(_)) => {}
-    else => positive_mix_is_nonnegative(inequality, term, point)
+    else => positive_mix_is_nonnegative(inequality.nonnegative, term, point)
   }
 }
 
-proof fn positive_mix_is_nonnegative(inequality: Inequality, mix: Expression, point: Point) {
-  require is_positive_mix(mix, inequality.nonnegative), inequality.conditions_hold_at(point)
+pub proof fn positive_mix_is_nonnegative(nonnegative: [Size], mix: Expression, point: Point) {
+  require is_positive_mix(mix, nonnegative)
+  require every variable in nonnegative { point.numerator_of(variable) >= 0 }
   claim mix.value_at(point).top >= 0
 
   match mix {
     :sum(first, second) | :product(first, second) => {
-      positive_mix_is_nonnegative(inequality, first, point)
-      positive_mix_is_nonnegative(inequality, second, point)
+      positive_mix_is_nonnegative(nonnegative, first, point)
+      positive_mix_is_nonnegative(nonnegative, second, point)
     }
     else => {}
   }

@@ -96,8 +96,40 @@ pub fn Expression.evaluate(self, point: Point) -> Fraction {
   }
 }
 
+// It has no variable past the first `count`.
+pub spec fn Expression.is_within(self, count: Int) -> Bool {
+  match self {
+    :number(_) => true
+    :variable(variable) => variable < count
+    :negated(inner) | :power(inner, _) => inner.is_within(count)
+    :sum(first, second) | :product(first, second) =>
+      first.is_within(count) and second.is_within(count)
+  }
+}
+
+pub fn Expression.has_only_first(self, count: Size) -> Bool {
+  claim result == @is_within(count)
+
+  match self {
+    :number(_) => true
+    :variable(variable) => variable < count
+    :negated(inner) | :power(inner, _) => inner.has_only_first(count)
+    :sum(first, second) | :product(first, second) =>
+      first.has_only_first(count) and second.has_only_first(count)
+  }
+}
+
 // This and `product_of` build a balanced tree, so that a long list can't overflow the stack.
 pub fn sum_of(terms: [Expression]) -> Expression {
+  // If no term is negative then nor is the sum, and it's 0 only if they all are.
+  claim every point: Point {
+    if every term in terms { term.value_at(point).top >= 0 } {
+      result.value_at(point).top >= 0 and every term in terms {
+        if term.value_at(point).top > 0 { result.value_at(point).top > 0 }
+      }
+    }
+  }
+
   match terms {
     [] => :number(Fraction(0))
     [only] => only

@@ -8,7 +8,7 @@ import ./inequality { Inequality }
 import ./reading { Meaning, Read, Setting, Whole }
 import ./statement
 
-part proofs/notation
+part proofs/notation, proofs/quotients
 
 // What comes before each + or - of the outermost sum.
 table Layout    | gap: Str {
@@ -53,7 +53,11 @@ pub fn write_proof(mix: Expression, inequality: Inequality) -> Text {
 
 // Writes a term on each line, and ends each with the divisor.
 pub fn write_quotients(mix: Expression, divisor: Divisor, inequality: Inequality) -> Text {
-  claim reading.spells_quotient(result, mix, divisor.sum, inequality.names)
+  claim reading.spells_quotient(result, mix, divisor.sum, inequality.names) by {
+    quotients_are_formula(result, mix, divisor.sum, inequality.names)
+  }
+
+  claim reads_as_quotients(result, mix, divisor.sum, inequality.names)
   claim if check.is_sum_of_terms(mix, inequality) {
     statement.is_sum_of_terms(result, inequality, divisor)
   }
@@ -61,10 +65,16 @@ pub fn write_quotients(mix: Expression, divisor: Divisor, inequality: Inequality
   if mix is :sum(first, second) and second is not :negated(_) {
     before = write_quotients(first, divisor, inequality)
     after = write_quotients(second, divisor, inequality)
+    proof quotients_read_back(before, first, after, second, divisor.sum, inequality.names)
     return added(before, after, :term_per_line)
   }
 
   (term, sum) = (write_term(mix, inequality), write(divisor.sum, inequality.names))
+  proof division_reads_back(term, mix, sum, divisor.sum, inequality.names)
+  prove if check.is_sum_of_terms(mix, inequality) {
+    statement.is_quotient(term + "/(" + sum + ")", inequality, divisor)
+  }
+
   "{term}/({sum})"
 }
 

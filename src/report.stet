@@ -111,9 +111,10 @@ fn identity(inequality: Inequality, mix: Expression, divisor: Divisor?) -> Text 
   }
 
   prove every point: Point {
-    (divisor is some(over) and over.sum.value_at(point).top == 0)
-      or statement.is_identity_at(point, difference, squares, inequality)
+    statement.is_identity_at(point, difference, squares, inequality, divisor)
   }
+
+  prove statement.is_sum_of_terms(squares, inequality, divisor)
 
   "{difference}\n  = {squares}"
 }

@@ -135,8 +135,7 @@ pub spec fn is_identity(text: [u8], inequality: Inequality, divisor: Divisor?) -
     text == first.bytes + "\n  = " + second.bytes
       and is_sum_of_terms(second.bytes, inequality, divisor)
       and every point: Point {
-        (divisor is some(over) and over.sum.value_at(point).top == 0)
-          or is_identity_at(point, first.bytes, second.bytes, inequality)
+        is_identity_at(point, first.bytes, second.bytes, inequality, divisor)
       }
   }
 }
@@ -146,7 +145,9 @@ pub spec fn is_identity_at(
   first: [u8],
   second: [u8],
   inequality: Inequality,
+  divisor: Divisor?,
 ) -> Bool {
+  if divisor is some(over) and over.sum.value_at(point).top == 0 { return true }
   setting = setting_at(point, inequality)
   difference = reading.read_formula(first, setting) else return false
   mix = reading.read_formula(second, setting) else return false

@@ -215,6 +215,8 @@ proof fn factors_regroup(a: Meaning, b: Meaning, text: [u8], setting: Setting) {
 
   if text.starts_with("*") and reading.read_power(text[1..], setting) is some(next) {
     factors_regroup(a, b.times(next.meaning), next.rest, setting)
+  } else if text.starts_with("/(") and reading.read_power(text[1..], setting) is some(next) {
+    factors_regroup(a, b.times(next.meaning.inverted()), next.rest, setting)
   } else if text.starts_with("/") and reading.read_whole(text[1..]) is some(divisor) {
     factors_regroup(a, b.times(reading.number(1, divisor.value)), divisor.rest, setting)
   }
