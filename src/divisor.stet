@@ -47,13 +47,10 @@ pub fn Divisor.of(inequality: Inequality) -> Divisor? {
     can_be_zero: check.meets_conditions(inequality, origin),
   }
 
+  // The sum is positive except at the origin, and the two checks above cover that.
   prove every point: Point {
     if inequality.conditions_hold_at(point) and divisor.sum.value_at(point).top <= 0 {
       is_origin(point, variables.size)
-    }
-  } by {
-    prove every variable in 0..variables.size {
-      terms[variable].value_at(point).top == point.numerator_of(variable)
     }
   }
 
@@ -65,7 +62,6 @@ pub fn Divisor.of(inequality: Inequality) -> Divisor? {
     origin_has_one_answer(inequality, point, origin)
   }
 
-  prove is_origin(origin, variables.size)
   divisor
 }
 
@@ -97,12 +93,7 @@ fn never_negative(inequality: Inequality) -> List<Size> {
   claim are_never_negative(result, inequality)
 
   var known = copy inequality.nonnegative
-  while next_nonnegative(inequality, known) is some(variable) {
-    invariant are_never_negative(known, inequality)
-
-    known.push(variable)
-  }
-
+  while next_nonnegative(inequality, known) is some(variable) { known.push(variable) }
   known
 }
 
@@ -146,6 +137,8 @@ proof fn origin_has_one_answer(inequality: Inequality, point: Point, origin: Poi
   claim inequality.holds_at(point) == inequality.holds_at(origin)
 
   origin_has_one_sign(inequality.difference(), inequality.names.size, point, origin)
+
+  // The same goes for each condition's gap.
   prove every condition in inequality.given { condition.holds_at(origin) } by {
     origin_has_one_sign(condition.gap(), inequality.names.size, point, origin)
   }

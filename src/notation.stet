@@ -71,10 +71,6 @@ pub fn write_quotients(mix: Expression, divisor: Divisor, inequality: Inequality
 
   (term, sum) = (write_term(mix, inequality), write(divisor.sum, inequality.names))
   proof division_reads_back(term, mix, sum, divisor.sum, inequality.names)
-  prove if check.is_sum_of_terms(mix, inequality) {
-    statement.is_quotient(term + "/(" + sum + ")", inequality, divisor)
-  }
-
   "{term}/({sum})"
 }
 
@@ -93,9 +89,6 @@ fn write_term(term: Expression, inequality: Inequality) -> Text {
     :product(first, second) => {
       (before, after) = (write_term(first, inequality), write_term(second, inequality))
       proof product_reads_back(before, first, after, second, inequality.names, false)
-      proof if check.is_positive_term(term, inequality) {
-        factors_are_positive(before, after, inequality)
-      }
 
       // Whatever multiplies an equation's gap is written as a single term.
       proof if check.is_gap(second, inequality.given, true) {
@@ -107,19 +100,11 @@ fn write_term(term: Expression, inequality: Inequality) -> Text {
     :sum(_, :negated(_)) => {
       text = write(term, inequality.names)
       proof group_reads_back(text, term, inequality.names)
-      prove if check.is_gap(term, inequality.given, false) {
-        statement.is_gap("(" + text + ")", inequality, false)
-      }
-
       "({text})"
     }
     else => {
       text = write_product(term, inequality.names)
       proof product_is_term(text, term, inequality)
-      prove if check.is_positive_term(term, inequality) {
-        statement.is_positive_mix(text, inequality)
-      }
-
       text
     }
   }

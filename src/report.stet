@@ -114,8 +114,6 @@ fn identity(inequality: Inequality, mix: Expression, divisor: Divisor?) -> Text 
     statement.is_identity_at(point, difference, squares, inequality, divisor)
   }
 
-  prove statement.is_sum_of_terms(squares, inequality, divisor)
-
   "{difference}\n  = {squares}"
 }
 

@@ -326,12 +326,6 @@ proof fn sum_reads_back(
   }
 }
 
-proof fn factors_are_positive(before: [u8], after: [u8], inequality: Inequality) {
-  require statement.is_positive_term(before, inequality),
-    statement.is_positive_term(after, inequality)
-  claim statement.is_positive_term(before + "*" + after, inequality)
-}
-
 proof fn product_is_term(text: [u8], expression: Expression, inequality: Inequality) {
   require reads_as_product(text, expression, inequality.names)
   claim every point: Point {

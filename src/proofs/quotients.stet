@@ -87,8 +87,10 @@ proof fn quotients_read_back(
   } by {
     Context { setting, rest } = context
     (a, b) = (each_divided(first, divisor, setting), each_divided(second, divisor, setting))
+
+    // The first quotients are followed by the second, and the second by whatever follows them both.
     prove are_quotients_in(Context { setting, rest: later + rest }, before, first, divisor, names)
-    prove are_quotients_in(context, after, second, divisor, names)
+    prove are_quotients_in(context, after, second, divisor, names)  // This adds b to a.
     prove each_divided(:sum(first, second), divisor, setting) == a.plus(b)
     later_terms_read_back(a, after + rest, :term_per_line, setting)
     terms_regroup(a, b, rest, setting)
