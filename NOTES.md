@@ -3,7 +3,8 @@
 ## Open questions about the spec
 - What should the second try do when a variable may be negative? The ticket doesn't say, but the sum
   may then be negative too: `x = x^2/(x)` would prove `x >= 0` given `x^2 = 2`, which is false.
-  Rule 2 comes first, so there's no second try then, and the answer is Undecided.
+  Rule 2 comes first, so there's no second try unless each variable is plainly at least 0 (see
+  below). A condition on the sum alone, such as `a + b + c >= 1`, doesn't count.
 
 ## Rules that must always hold
 1. Every proof, with its quotients added up, equals the difference between the two sides exactly.

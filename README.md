@@ -61,8 +61,8 @@ It exits with 0 for Proved, 1 for False, 2 if the question can't be read, and 3 
 - Most contest inequalities take under a second. It gives up after a minute, or after `--time 10m`.
   With no symmetry, degree 6 in four variables or degree 4 in six can take half a minute.
 - Some true inequalities aren't a mix of squares, such as Motzkin's above and Schur's of degree 3.
-  Try multiplying both sides by something positive: `(x^2 + y^2 + 1)` settles Motzkin's, and
-  `(a + b + c)` settles Schur's.
+  The second try, below, settles Schur's. For others, try multiplying both sides by something
+  positive: `(x^2 + y^2 + 1)` settles Motzkin's.
 - Undecided doesn't mean that there's no such mix. The search misses some, above all at high
   degrees, as with `(1 + x)^30 >= 1 + 30x` and `x^2026 + y^2026 + 1 >= 0`.
 
@@ -77,9 +77,32 @@ It exits with 0 for Proved, 1 for False, 2 if the question can't be read, and 3 
 - Only fractions are shown. So `x <= 1` given `x^2 = 2` is Undecided. Fractions are found readily on
   planes, on spheres and where an equation is linear in a variable, as `abc = 1` is. On others, such
   as `a^3 + b^3 + c^3 = 3`, only small ones are.
-- Some true problems have no proof of this form, such as `a + b + c >= 3` given `abc = 1`. The
-  search also misses some. It goes at most three degrees past the question's own, and is weak where
-  the sides are equal at irrational numbers, or with dozens of variables or thousands of conditions.
+- Some true problems stay Undecided, such as `a + b + c + d + e >= 5` given `abcde = 1`. Each try
+  goes at most three degrees past its question's own, and is weak where the sides are equal at
+  irrational numbers, or with dozens of variables or thousands of conditions.
+
+## The second try
+If it finds neither a proof nor a counterexample, it tries once more, with the difference multiplied
+by the sum of the variables. Each term of that proof is divided by the sum.
+
+    $ out/polyproof 'a^2b + b^2c + c^2a >= 3abc' --nonneg all
+    Proved: a^2*b + b^2*c + c^2*a >= 3*a*b*c
+    for all a, b, c >= 0
+
+    a^2*b + b^2*c + c^2*a - 3*a*b*c
+      = 1/2*(a*b - a*c)^2/(a + b + c)
+      + 1/2*(a*b - b*c)^2/(a + b + c)
+      + 1/2*(a*c - b*c)^2/(a + b + c)
+      + a*b*(a - c)^2/(a + b + c)
+      + a*c*(b - c)^2/(a + b + c)
+      + b*c*(a - b)^2/(a + b + c)
+
+    The divisor is 0 only where every variable is 0, and the inequality holds there too.
+
+- A negative sum would prove nothing. So every variable has to be plainly at least 0, by `--nonneg`
+  or by a condition such as `0 <= a <= 1` or `a >= b >= 0`. Otherwise there's no second try.
+- The last line is left out if the conditions rule that point out, as `abc = 1` does.
+- `--time` covers both tries together. The second has a higher degree, and can take far longer.
 
 ## How it searches
 It tries small fractions (src/grid.stet), and then walks downhill and rounds (src/descent.stet).
@@ -92,10 +115,13 @@ With conditions, the points are moved to meet them, in floats (src/region.stet) 
 (src/surface.stet). It looks for a proof that needs fewer conditions first. Then it tries one degree
 after another (src/ladder.stet), ignoring multiples of the equations' gaps (src/ideal.stet).
 
+The second try is the same search again, if the sum is safe to divide by (src/divisor.stet).
+
 ## What's proved, and what's tested
 **Checked on every run.** The searches aren't proved. Each answer that they propose is checked before
 anything is printed, and the program would crash rather than give one that failed. That the
-variables' names are well formed, with no two alike, is checked on every run too.
+variables' names are well formed, with no two alike, is checked on every run too, and before a second
+try, that every variable has one.
 
 **Proved.** The checks (src/check.stet), the arithmetic beneath them and the printing are proved. So
 whenever it answers, this is true of the printed text, for the inequality as it was parsed:
@@ -104,10 +130,14 @@ whenever it answers, this is true of the printed text, for the inequality as it 
   condition, in order, and for no other. The parser is handed every `--given`, and nothing else adds
   one.
 - Proved comes with an identity. One side is the difference between the inequality's sides, and the
-  other equals it for all fractions. (Polynomials that agree on all fractions are the same.)
+  other equals it for all fractions, except any that make its divisor 0. (Polynomials that agree on
+  all fractions are the same.)
 - Each term of that other side multiplies squares, nonnegative numbers, nonnegative variables and
-  gaps of the `>=` and `<=` conditions, or else is a multiple of an equation's gap. So the
-  inequality holds for all fractions that meet the conditions.
+  gaps of the `>=` and `<=` conditions, or else is a multiple of an equation's gap. The terms may
+  all be divided by one divisor.
+- A divisor is positive at all fractions that meet the conditions, unless every variable is 0. The
+  remark is printed just if that point meets the conditions, and then the inequality holds there.
+- So a Proved inequality holds for all fractions that meet the conditions.
 - With `--given`, a proof ends with numbers that meet all the conditions exactly, or with the
   warning.
 - False comes with a number for each variable. They meet the conditions exactly, the inequality
@@ -130,6 +160,8 @@ They don't say that it ever answers, or that it can't crash.
 - That the limits on time and memory stop the work. slow/memory.sh, which is run by hand, fills the
   real 4 GiB, and the other tests use smaller limits.
 - That each equation adds at most one term, and that those come last.
+- That a divisor is the sum of the variables, in order. That the second try comes only after the
+  first has failed, and whenever each variable is plainly at least 0.
 - How often the searches succeed, including the one for numbers that meet the conditions.
 
 test/answers.py also rechecks printed answers, first lines included, with its own parser and
