@@ -20,9 +20,10 @@
 7. The second try changes neither the answer nor the speed of a question that the first one settles.
 
 ## Other rules
-- When neither a proof nor a counterexample is found, there's a second try, with the difference times
-  the sum of the variables. It gives a proof or Undecided, and never False. Each term of its proof
-  ends with `/` and the sum in parentheses, in the variables' usual order, even if that's `/(x)`.
+- When neither a proof nor a counterexample is found, there's a second try, with the difference
+  times the sum of the variables. It gives a proof or Undecided, and never False. Each term of its
+  proof ends with `/` and the sum in parentheses, in the variables' usual order, even if that's
+  `/(x)`.
 - A variable is plainly at least 0 if `--nonneg` names it, or a condition has it alone on one side,
   and at least or equal to something that plainly is, as in `0 <= a <= 1` or `a >= b >= c >= 0`.
 - If every variable can be 0 at once, a remark under the quotients says that the inequality holds

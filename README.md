@@ -118,10 +118,10 @@ after another (src/ladder.stet), ignoring multiples of the equations' gaps (src/
 The second try is the same search again, if the sum is safe to divide by (src/divisor.stet).
 
 ## What's proved, and what's tested
-**Checked on every run.** The searches aren't proved. Each answer that they propose is checked before
-anything is printed, and the program would crash rather than give one that failed. That the
-variables' names are well formed, with no two alike, is checked on every run too, and before a second
-try, that every variable has one.
+**Checked on every run.** The searches aren't proved. Each answer that they propose is checked
+before anything is printed, and the program would crash rather than give one that failed. That the
+variables' names are well formed, with no two alike, is checked on every run too, and before a
+second try, that every variable has one.
 
 **Proved.** The checks (src/check.stet), the arithmetic beneath them and the printing are proved. So
 whenever it answers, this is true of the printed text, for the inequality as it was parsed:
