@@ -119,49 +119,53 @@ The second try is the same search again, if the sum is safe to divide by (src/di
 
 ## What's proved, and what's tested
 **Checked on every run.** The searches aren't proved. Each answer that they propose is checked
-before anything is printed, and the program would crash rather than give one that failed. That the
-variables' names are well formed, with no two alike, is checked on every run too, and before a
-second try, that every variable has one.
+before anything is printed, and the program would crash rather than give one that failed. It also
+checks that every variable has a well-formed name of its own.
 
 **Proved.** The checks (src/check.stet), the arithmetic beneath them and the printing are proved. So
-whenever it answers, this is true of the printed text, for the inequality as it was parsed:
-- The first lines show two sides with the same values as its own, its relation and its conditions.
-  The nonnegative variables are just those that `--nonneg` names. There's a `given` line for each
-  condition, in order, and for no other. The parser is handed every `--given`, and nothing else adds
-  one.
-- Proved comes with an identity. One side is the difference between the inequality's sides, and the
-  other equals it for all fractions, except any that make its divisor 0. (Polynomials that agree on
-  all fractions are the same.)
-- Each term of that other side multiplies squares, nonnegative numbers, nonnegative variables and
-  gaps of the `>=` and `<=` conditions, or else is a multiple of an equation's gap. The terms may
-  all be divided by one divisor.
-- A divisor is positive at all fractions that meet the conditions, unless every variable is 0. The
-  remark is printed just if that point meets the conditions, and then the inequality holds there.
+all of this is true of every printed answer, for the question as it was read:
+- The first lines repeat that question: its two sides, its sign, and a `given` line for each
+  condition, in order. Every `--given` is handed to the parser, and no condition comes from anywhere
+  else. The nonnegative variables are just those that `--nonneg` names.
+- Proved comes with terms that add up exactly to the difference between the two sides. If they're
+  quotients, they do so wherever their divisor isn't 0.
+- Each term is a product of squares, nonnegative numbers, nonnegative variables and gaps of `>=` and
+  `<=` conditions, or else is a multiple of an equation's gap. Quotients are such terms, all over
+  the same divisor.
+- That divisor is positive at all fractions that meet the conditions, except where every variable is
+  0. If that point meets the conditions, the inequality holds there, and a remark says so. Otherwise
+  there's no remark.
 - So a Proved inequality holds for all fractions that meet the conditions.
 - With `--given`, a proof ends with numbers that meet all the conditions exactly, or with the
-  warning.
+  warning that it found none. There may still be some.
 - False comes with a number for each variable. They meet the conditions exactly, the inequality
   fails there, and the two values shown are those of its left and right sides.
 - Any other answer is Undecided, and says that the inequality may be true or false.
-- The exit code is 0, 1 or 3, to match. `main` returns 1 in no other case, so never for want of a
-  proof, or of time or memory. An inequality that's refused exits with 2.
+- It exits with 0 for Proved, 1 for False and 3 for Undecided, or with 2 if it refuses the question.
+  It never exits with 1 for want of a proof, or of time or memory.
 
 src/statement.stet says this exactly, and src/reading.stet defines what a printed formula means.
 
-**Where the proofs stop.** They begin after the command line and the inequality's text are parsed.
-They don't say that it ever answers, or that it can't crash.
+**Where the proofs stop.**
+- They don't say that the question was read as you meant it. A misread one can be Proved or False,
+  so check the answer's first lines. In particular, give each condition its own `--given`: today
+  `a >= b and c >= d`, `x = -1 or x = 1` and `a >= 1 b >= 2` can each be misread as one chain.
+- They speak of fractions, while an answer says "for all real". A proof with no divisor holds for
+  irrational numbers too, since its terms add up in the same way. But that a divisor is positive at
+  irrational numbers is only tested. This matters for conditions such as `x^2 = 2`, which no
+  fraction meets.
+- They don't say that it ever answers, or that it can't crash.
 
 **Only tested.**
-- That the parser reads what you meant, and refuses the rest, and that it makes a condition of each
-  pair in each chain. It's compared with a model, on generated questions (src/typing.tests). Words
-  are spotted by a list and a rule of thumb (src/words.stet), so a short one can still pass for a
-  product.
+- How the text is read and what's refused, including how a chain is split into conditions. The
+  parser is compared with a model, on generated questions (src/typing.tests). Words are spotted by a
+  list and a rule of thumb (src/words.stet), so a short one can still pass for a product.
 - Refusals' messages, the reason given for Undecided, and fractions being in lowest terms.
 - That the limits on time and memory stop the work. slow/memory.sh, which is run by hand, fills the
   real 4 GiB, and the other tests use smaller limits.
 - That each equation adds at most one term, and that those come last.
 - That a divisor is the sum of the variables, in order. That the second try comes only after the
-  first has failed, and whenever each variable is plainly at least 0.
+  first has failed, and only if each variable is plainly at least 0.
 - How often the searches succeed, including the one for numbers that meet the conditions.
 
 test/answers.py also rechecks printed answers, first lines included, with its own parser and
