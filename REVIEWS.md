@@ -54,3 +54,55 @@ These follow README.md or NOTES.md, or are misses that SPEC.md allows, but could
 - **No claim covers a divisor's sign at irrational numbers.** The claims speak of fractions. None
   meets `x^2 = 2`, so they'd be content with `x = x^2/(x)` as a proof of `x >= 0` there. The program
   rightly says Undecided, and tests check that. README.md now names this gap.
+
+## 2027-01-09, a second review, at dc4477e
+
+**What I tried.** I looked where the review above didn't, and its two bugs are still open.
+- About 900 chosen questions: options in odd places, text that isn't UTF-8, closed outputs, standard
+  families in up to 24 variables, exponents up to 2027, and contest problems with a spare condition.
+- 1,200 questions, each asked twice, and again of the program before the ticket (b0a008b). The two
+  runs always agreed, and whatever was settled before has the same text and speed now. I fed the
+  first lines back in, and each proof with no divisor as an identity. They all held.
+- 4,000 with a planted answer, either linear or only just false. None got the opposite verdict.
+- 5,700 with degenerate conditions, numbers from 1/10^400 to 10^400, or exponents up to the limit.
+  None panicked or ran far past `--time`. I didn't recheck their arithmetic.
+
+### Bug 3. Short names of Greek letters are read as products, and the verdict can be wrong
+NOTES.md says that Greek letters are refused, so each of these should exit with 2, as it does with
+`alpha` for the name. `mu`, `nu` and `xi` get through, and so do `rho`, `tau` and `eta` when two of
+their letters are variables. README.md does say that two letters are a product, but not three.
+
+| Arguments | What's so | What it did |
+|-|-|-|
+| `'x^2+y^2 >= 2mu^2' --given 'x+y=2mu'` | true, and Proved with `m` for `mu` | False, exit 1 |
+| `'rho^2+r^2+h^2 >= 2*rho*r'` | true: (rho - r)^2 + h^2 | False, exit 1 |
+| `'m*mu^2 >= 0'` | false at m = -1, mu = 1 | Proved, exit 0 |
+
+There's no warning. The only sign is in the first lines, as in `r*h*o^2`.
+
+### Bug 4. A spare bound turns a proof of 0.3 s into minutes of work, and Undecided
+Each of these is Proved by the second try in 0.3 s or less without its `<=` and `>=` conditions.
+That proof still holds with them, so each should be Proved in seconds. All have `--nonneg all`.
+
+    'a^2b+b^2c+c^2d+d^2a >= 4' --given 'abcd=1' --given 'a+b<=5'
+    'a+b+c+d >= 4' --given 'abcd=1' --given 'a<=2' --given 'b<=3' --given 'c<=4' --given 'd<=5'
+    'a+b+c+d >= 4' --given 'abcd=1' --given 'a+b>=c' --given 'b+c>=a' --given 'c+a>=b'
+
+Each ran for the full minute, and was Undecided. So were the last two after `--time 8m`. README.md
+says that it "looks for a proof that needs fewer conditions first". The ticket's own
+`'ab+bc+ca-abc <= 2' --given 'a^2+b^2+c^2+abc=4'` goes from 0.6 s to 27 s given `a<=2` and
+`b<=3`, which its equation already implies.
+
+### For the owner to decide
+These follow README.md or NOTES.md, or are misses that SPEC.md allows, but could hurt a coach.
+- **The second try never says False, though the same search by hand can.** With `--nonneg all`,
+  `(a-2027)^4+(b-7)^2+(c-45)^2 >= 1/100` is Undecided. With both sides multiplied by `(a+b+c)`, it's
+  False at once, at numbers that break the original too.
+- **Some stock problems are Undecided at once.** With `--nonneg all`, they include `a+b+c >= 3`
+  given `abc >= 1`, Schur's of degree 5 (degrees 3 and 7 are Proved), and `abcdef <= 1` given that
+  each variable is at most 1. So are `(a+2b+3c)^8+(a-b)^8 >= 0` and the false `x <= 10^28`.
+- **A high power of a sum is costly, even where the answer is plain.** `(a+b)^100 >= 0` takes 14 s,
+  and `(x-1)^2026 >= 0` uses the whole minute. `(a+b+c)^200 <= a^200+b^200+c^200`, which fails at
+  a = b = c = 1, runs out of memory in 4 s.
+- **Two more spellings give a verdict on another question.** The repeating decimal `0.3(3)` is read
+  as 9/10, so the true `x^2+1/3 >= 0.3(3)` is False. `--given 'x = 1 +- 2'` is read as `x = 1 - 2`.
