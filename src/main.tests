@@ -299,3 +299,37 @@ test "impossible conditions prove anything, with a warning" with scenarios {
     Found no numbers that meet the conditions. Check that some do.
     """)
 }
+
+test "two conditions in one --given are refused, and aren't read as a product" with scenarios {
+  cure = "every condition needs its own --given"
+  letters = "For a product, write * between its letters"
+  expect_refusal(
+    "x>=0 --given 'x=-1 or x=1'",
+    "--given number 1, 'x=-1 or x=1', column 6: or can't join conditions, so {cure}. {letters}",
+  )
+
+  expect_refusal(
+    "ac+bd>=ad+bc --given 'a>=b and c>=d'",
+    "--given number 1, 'a>=b and c>=d', column 6: and can't join conditions, so {cure}. {letters}",
+  )
+
+  expect_refusal(
+    "a+b>=4 --given 'a>=1 b>=2'",
+    "--given number 1, 'a>=1 b>=2', column 6: this may begin another condition, and {cure}."
+      + " For a product, write * before it",
+  )
+}
+
+test "a space is still a product outside a chain's signs, and so is m*u" with scenarios {
+  expect_answer("'2 m*u >= 5' --given 'm = 1' --given '2 = m * u = 2u - 2'", 1, """
+    False: 2*m*u >= 5
+    for all real m, u
+    given m = 1
+    given 2 = m*u
+    given m*u = 2*u - 2
+
+    At m = 1, u = 2
+      left side  = 4
+      right side = 5
+    """)
+}
