@@ -245,6 +245,38 @@ test "conditions mean what was typed, a pair at a time and in order" (
   }
 }
 
+// Each letter is a variable here, so no word gives itself away by having letters of its own.
+const every_letter = "a b c d e f g h i j k l m n o p q r s t u v w x y z"
+
+fn refusal_among_letters(chain: Str) -> Text {
+  _ = parse("{every_letter} >= {every_letter.upper_ascii()}", [chain]) catch e {
+    return e.error.message
+  }
+
+  "accepted"
+}
+
+test "two conditions are never read as one chain, however they're joined" (
+  sides: [Sum; 4],
+  signs: [Comparison; 2],
+  values: Values,
+  gap: Gap,
+) {
+  [a, b, c, d] = sides.map(side => side.typed(values).tokens.join(gap.text)) else return
+  first = "{a}{signs[0].symbol}{b}"
+  second = "{c}{signs[1].symbol}{d}"
+  for joint in ["\n", "\r", " \r\n ", "and", " and ", " AND ", "or", " or ", " Or ", ", ", "; "] {
+    expect refusal_among_letters("{first}{joint}{second}") != "accepted"
+    expect refusal_among_letters("({first}){joint}({second})") != "accepted"
+  }
+
+  // Nothing tells a=1 -b=2 from a chain.
+  if ["+", "-", "−"].any(sign => second.starts_with(sign)) { return }
+  for joint in [" ", "\t", "   "] {
+    expect refusal_among_letters("{first}{joint}{second}") != "accepted"
+  }
+}
+
 // Why it's refused as the second of three conditions.
 fn condition_refusal(text: Str) -> Text {
   _ = parse("a >= b", ["a >= 0", text, "b >= 0"]) catch e {
