@@ -36,6 +36,8 @@
   equation adds at most one term, and those come last, in the order typed.
 - A chain may mix its signs, as in `a <= b = c >= d`. A condition may be repeated, or have no
   variable.
+- Between two signs of a chain, even inside parentheses, a line break is refused, and so are two
+  factors with only white space between them. Elsewhere, white space multiplies.
 - A refused condition is named by its text, and by which `--given` it was, counting from 1.
 - With no variables at all, a proof whose conditions are true ends with `The conditions hold.`
 - `0^0` is 1, `-a^2` is `-(a^2)`, and `1/2a` is `(1/2)*a`. `a^2^3` and `a 2` are refused.
@@ -47,6 +49,7 @@
   wherever it stands: `sqrt(x)`, `Sqrt x`, `2sqrt2`. Only `ln` and `lg` at the end of a term are
   products, as in `lm + mn + ln`.
 - `pi`, Greek letters such as `alpha`, and words that begin a condition, such as `for`, are refused.
+- `and` and `or` are refused in any case and wherever they stand, even within `xor`.
 - Any other run of three or more letters is refused if it brings in more than one letter of its own,
   as `Prove` and `positive` do. A letter isn't its own if it also stands alone, in a pair, or in a
   stretch of the alphabet in any order, such as `abc` or `xyzw`. So `a^2 + b^2 >= kab` is read, and

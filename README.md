@@ -69,6 +69,9 @@ It exits with 0 for Proved, 1 for False, 2 if the question can't be read, and 3 
 ## Conditions
 - `--given` takes two polynomials with `=`, `>=` or `<=` between them, or a chain such as
   `-1 <= x <= 1`. Repeat it for more. They're read by the inequality's rules.
+- Every condition needs its own `--given`, so `and` and `or` are refused. Between two signs of a
+  chain, so are a line break and a space that multiplies: write `0 <= ab <= 1` or `0 <= a * b <= 1`.
+  That can't catch everything, and `a=1 -b=2` is still one chain, with `1 - b` in the middle.
 - A condition's *gap* is its greater side minus its lesser, or an equation's left minus its right.
   In a proof, the gaps of `>=` and `<=` conditions may multiply a term as nonnegative variables do.
   Each equation may add one term at the end, which is any polynomial times its gap.
@@ -148,8 +151,7 @@ src/statement.stet says this exactly, and src/reading.stet defines what a printe
 
 **Where the proofs stop.**
 - They don't say that the question was read as you meant it. A misread one can be Proved or False,
-  so check the answer's first lines. In particular, give each condition its own `--given`: today
-  `a >= b and c >= d`, `x = -1 or x = 1` and `a >= 1 b >= 2` can each be misread as one chain.
+  so check the answer's first lines. "Asking" and "Conditions" above have the known cases.
 - They speak of fractions, while an answer says "for all real". A proof with no divisor holds for
   irrational numbers too, since its terms add up in the same way. But that a divisor is positive at
   irrational numbers is only tested. This matters for conditions such as `x^2 = 2`, which no

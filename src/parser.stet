@@ -8,7 +8,9 @@ import ./inequality { Comparison, Condition, Inequality, Relation }
 import ./words
 
 const digits = ascii_set("0123456789")
+const line_breaks = ascii_set("\n\r")
 const how_to_multiply = "For a product, write * between its letters"
+const one_each = "every condition needs its own --given"
 
 // `given` is the position of the text that's at fault, or none if it's the inequality.
 pub data Unreadable { given: Size?, error: scan.ParseError }
@@ -54,7 +56,7 @@ fn read_chain(text: Str, names: [Text]) -> List<Condition> {
   var left = parser.read_side()
   while conditions.is_empty() or parser.input.skip_to_token() is not none {
     comparison = parser.read_comparison()
-    right = parser.read_side()
+    right = parser.read_side_after_sign()
     conditions.push(Condition { left, comparison, right })
     left = right
   }
@@ -86,7 +88,7 @@ fn variable_names(text: Str) -> List<Text> {
   names.keys().sorted_by(name => (name[0], name.size, name[..]))
 }
 
-type Parser { input: Scanner, names: List<Text> }
+type Parser { input: Scanner, names: List<Text>, is_between_signs: Bool = false }
 
 fn Parser.eat_any(edit self, spellings: [Str]) -> Bool {
   for spelling in spellings {
@@ -115,6 +117,19 @@ fn Parser.read_comparison(edit self) -> Comparison {
   }
 
   fail @input.error("expected an operator, =, >= or <=")
+}
+
+// What stands between two signs could be the end of one condition and the start of another, as in
+// a >= 1 b >= 2. So it has to be on one line, and white space doesn't multiply there.
+fn Parser.read_side_after_sign(edit self) -> Expression {
+  var ahead = scan.new(@input.rest)
+  side = ahead.eat_chars_while(c => c is not '=' | '≥' | '≤')
+  @is_between_signs = not ahead.is_at_end()
+  if @is_between_signs and side.bytes.find_in(line_breaks) is some(at) {
+    fail @input.error_at(@input.offset() + at, "a chain has to be on one line, and {one_each}")
+  }
+
+  @read_side()
 }
 
 fn Parser.read_side(edit self) -> Expression {
@@ -146,10 +161,12 @@ fn Parser.read_product(edit self) -> Expression {
   start = @input.offset()
   var factors: List<Expression> = [@read_power()]
   loop {
+    @refuse_spaced_factor()
     if @eat_any(["*", "·", "×"]) {
       factors.push(@read_power())
     } else if @eat_any(["/"]) {
       factors.push(:number(@read_reciprocal()))
+      @refuse_spaced_factor()
 
       // In 1/2a, the fraction is taken for a coefficient. But a/2b is as likely to be a/(2b).
       if @is_at_implied_factor() and @has_read_variable(start) {
@@ -166,6 +183,23 @@ fn Parser.read_product(edit self) -> Expression {
 // Does a factor come next, with no * before it?
 fn Parser.is_at_implied_factor(edit self) -> Bool {
   @input.skip_to_token() is some(next) and (next == '(' or next.is_letter())
+}
+
+fn Parser.refuse_spaced_factor(edit self) {
+  if not @is_between_signs { return }
+  is_at_factor = @is_at_implied_factor() or @input.peek_byte() is some('0'..='9')
+  if is_at_factor and @input.text[@input.offset() - 1].is_space() {
+    @refuse_word()
+    fail @input.error(
+      "this may begin another condition, and {one_each}. For a product, write * before it"
+    )
+  }
+}
+
+fn Parser.refuse_word(self) {
+  if words.word_at(@input.rest) is some(word) {
+    fail @input.error("{word.text} {word.kind.objection}. {how_to_multiply}")
+  }
 }
 
 fn Parser.has_read_variable(self, since: Size) -> Bool {
@@ -214,10 +248,7 @@ fn Parser.read_atom(edit self) -> Expression {
     return inner
   }
 
-  if words.word_at(@input.rest) is some(word) {
-    fail @input.error("{word.text} {word.kind.objection}. {how_to_multiply}")
-  }
-
+  @refuse_word()
   name = eat_name(edit @input) else fail @input.error("expected a number, a variable or (")
   :variable(@names.find(name) else panic("every name was collected"))
 }

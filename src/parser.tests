@@ -224,7 +224,7 @@ test "conditions mean what was typed, a pair at a time and in order" (
     (
       chain[0].tokens
         + [spellings[Int(signs[0])]]
-        + chain[1].tokens
+        + chain[1].tokens.map(token => if token == "" { "*" } else { token })
         + [spellings[Int(signs[1])]]
         + chain[2].tokens
     ).join(" ")
@@ -301,7 +301,29 @@ test condition_refusal {
   "a = 1, b = 2"     => "6: expected an operator, =, >= or <="
   "1/a = b"          => "3: a polynomial can't divide by a variable, so multiply it out first"
   "a/2b = 1"         => "4: this may be part of the divisor. If it isn't, write * before it"
-  "a = 1 and b = 2"  => "7: and looks like a word. For a product, write * between its letters"
+  "a = 1 then b = 2" => "7: this may begin another condition, and every condition needs its own --given. For a product, write * before it"
+  "a = 1\n-b = 2"    => "6: a chain has to be on one line, and every condition needs its own --given"
+  "a = 1 -b = 2"     => "accepted"
+}
+
+test "and and or are refused in any case, wherever they stand" {
+  word = each("and", "AND", "or", "Or")
+  (before, after) = each(("a = 1 ", " b = 2"), ("a = b/2 ", " b = 2"), ("a = b", "c"), ("", " = 1"))
+  objection = "{word} can't join conditions, so every condition needs its own --given"
+  expect condition_refusal("{before}{word}{after}").starts_with("{before.size + 1}: {objection}")
+  expect refusal("a >= b {word} c >= d").starts_with("8: {objection}")
+  expect refusal("a*n*d >= o*r + a n d") == "accepted"
+}
+
+test "white space multiplies everywhere but between two signs" {
+  (first, second) =
+    each(("a", "b"), ("2", "a"), ("1/2", "a"), ("a^2", "b"), ("(a + 1)", "(b + 1)"), ("(a", "b)"))
+  spaced = "{first}{each(" ", "\t", "  ")}{second}"
+  sign = each("<=", "≥", "=")
+  expect condition_refusal("0 {sign} {spaced} {sign} 1").contains("needs its own --given")
+  expect condition_refusal("0 = 0 {sign} {spaced} {sign} 1").contains("needs its own --given")
+  expect condition_refusal("{spaced} {sign} {first}{second} {sign} {spaced}") == "accepted"
+  expect condition_refusal("\n{first}\n{second} = {first} * {second} =\n{spaced}\n") == "accepted"
 }
 
 test "deep nesting is refused in a condition too" {

@@ -9,15 +9,17 @@ pub table Kind | objection: Str {
   function     | "isn't a polynomial"
   symbol       | "isn't a variable, which is one letter and any digits"
   condition    | "can't begin a condition, so use --nonneg or --given"
+  conjunction  | "can't join conditions, so every condition needs its own --given"
 }
 
 table spellings(kind: Kind) -> Str {
-  :function  => """
+  :function    => """
     sqrt sqr cbrt root pow abs sgn sign min max floor ceil mod gcd lcm sin cos tan sec csc cot exp
     log ln lg sum prod cyc sym
     """
-  :symbol    => "pi phi psi alpha beta gamma delta epsilon theta lambda sigma omega"
-  :condition => "for if when where with given"
+  :symbol      => "pi phi psi alpha beta gamma delta epsilon theta lambda sigma omega"
+  :condition   => "for if when where with given"
+  :conjunction => "and or"
 }
 
 pub data Word { text: Text, kind: Kind }
