@@ -333,3 +333,11 @@ test "a space is still a product outside a chain's signs, and so is m*u" with sc
       right side = 5
     """)
 }
+
+test "a Greek letter's name is refused, and isn't read as a product" with scenarios {
+  cure = "isn't a variable, which is one letter and any digits."
+    + " For a product, write * between its letters"
+  expect_refusal("x^2+y^2>=2mu^2 --given x+y=2mu", "column 11: mu {cure}")
+  expect_refusal("rho^2+r^2+h^2>=2*rho*r", "column 1: rho {cure}")
+  expect_refusal("m*mu^2>=0", "column 3: mu {cure}")
+}
