@@ -256,6 +256,28 @@ fn refusal_among_letters(chain: Str) -> Text {
   "accepted"
 }
 
+const greek_alphabet = """
+  α alpha, β beta, γ gamma, δ delta, ε epsilon, ζ zeta, η eta, θ theta, ι iota, κ kappa, λ lambda,
+  μ mu, ν nu, ξ xi, ο omicron, π pi, ρ rho, σ sigma, τ tau, υ upsilon, φ phi, χ chi, ψ psi, ω omega
+  """
+
+test "every Greek letter is refused by its name, whatever its case and wherever it stands" {
+  letters = greek_alphabet.split(',').map(entry => entry.trim().cut(' '))
+  expect letters.map(letter => copy letter.0).join("") == "αβγδεζηθικλμνξοπρστυφχψω"
+  before = each("", "2", "x", "x1", "a^2 + ", "(b)*")
+  after = each("", "^2", "y", "2", " x", "(x)")
+  for (_, lower) in letters {
+    name = lower else panic("each letter has a name")
+    for typed in [copy name, name.upper_ascii(), name[..1].upper_ascii() + name[1..]] {
+      objection = "{typed} isn't a variable"
+      expect refusal("{before}{typed}{after} >= 0").starts_with("{before.size + 1}: {objection}")
+      expect refusal_among_letters("0 = {before}{typed}{after}").starts_with(objection)
+    }
+
+    expect refusal_among_letters("0 = {name.chars.map(c => "{c}").join("*")}") == "accepted"
+  }
+}
+
 test "two conditions are never read as one chain, however they're joined" (
   sides: [Sum; 4],
   signs: [Comparison; 2],
