@@ -48,8 +48,8 @@
 - A function's name (src/words.stet) is refused rather than read as a product, in any case and
   wherever it stands: `sqrt(x)`, `Sqrt x`, `2sqrt2`. Only `ln` and `lg` at the end of a term are
   products, as in `lm + mn + ln`.
-- `pi`, Greek letters such as `alpha`, and words that begin a condition, such as `for`, are refused.
-- `and` and `or` are refused in any case and wherever they stand, even within `xor`.
+- So are the names of all 24 Greek letters, `and`, `or`, and words that begin a condition, such as
+  `for`. That goes even for the `xi` of `axi` and the `or` of `xor`.
 - Any other run of three or more letters is refused if it brings in more than one letter of its own,
   as `Prove` and `positive` do. A letter isn't its own if it also stands alone, in a pair, or in a
   stretch of the alphabet in any order, such as `abc` or `xyzw`. So `a^2 + b^2 >= kab` is read, and

@@ -54,8 +54,11 @@ It exits with 0 for Proved, 1 for False, 2 if the question can't be read, and 3 
 - Write two polynomials with `>=` or `<=` between them. They may use `+ - * ^`, parentheses, exact
   decimals and division by a number. The first lines of the answer show how they were read.
 - A variable is a letter and any digits after it. So `2ab` is `2*a*b`, and `x1` is one variable.
-- Words such as `sqrt`, `pi`, `Prove` and `positive` are refused, and so is `1e-3`. If you do mean a
-  product that looks like one, write its `*`. One or two letters are a product, even `f(x)`.
+- Words such as `sqrt`, `or`, `Prove` and `positive` are refused. So are the names of all 24 Greek
+  letters, such as `pi` and `mu`, and so is `1e-3`. If you do mean a product that looks like one,
+  write its `*`, as in `m*u`. Otherwise one or two letters are a product, even `f(x)`.
+- Beware that `0.3(3)` is read as a product, and so is a label such as `(2)` after the inequality.
+  `+-` is read as a minus. None of these gets a warning.
 - `1/2ab` is half of `ab`, and `x^3/2` is half of `x^3`. `a/2b` and `x^1/2` are refused as unclear.
 - Variables are real, unless `--nonneg a,b` or `--nonneg all` says that they're at least 0.
 - Most contest inequalities take under a second. It gives up after a minute, or after `--time 10m`.

@@ -264,7 +264,7 @@ const greek_alphabet = """
 test "every Greek letter is refused by its name, whatever its case and wherever it stands" {
   letters = greek_alphabet.split(',').map(entry => entry.trim().cut(' '))
   expect letters.map(letter => copy letter.0).join("") == "αβγδεζηθικλμνξοπρστυφχψω"
-  before = each("", "2", "x", "x1", "a^2 + ", "(b)*")
+  before = each("", "2", "y", "x1", "a^2 + ", "(b)*")
   after = each("", "^2", "y", "2", " x", "(x)")
   for (_, lower) in letters {
     name = lower else panic("each letter has a name")

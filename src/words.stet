@@ -17,7 +17,10 @@ table spellings(kind: Kind) -> Str {
     sqrt sqr cbrt root pow abs sgn sign min max floor ceil mod gcd lcm sin cos tan sec csc cot exp
     log ln lg sum prod cyc sym
     """
-  :symbol      => "pi phi psi alpha beta gamma delta epsilon theta lambda sigma omega"
+  :symbol      => """
+    alpha beta gamma delta epsilon zeta eta theta iota kappa lambda mu nu xi omicron pi rho sigma
+    tau upsilon phi chi psi omega
+    """
   :condition   => "for if when where with given"
   :conjunction => "and or"
 }
