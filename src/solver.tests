@@ -187,3 +187,10 @@ fn quadratic(terms: [(Small, Variable, Variable?)]) -> Expression {
     if second is some(other) { :product(term, :variable(other)) } else { term }
   }))
 }
+
+test "easy problems are proved with large numbers in them too" {
+  expect is_proved("(x-21)^2(x^2+1) >= 0")
+  expect is_proved("x^4 + 3*2027^4 >= 4*2027^3x")
+  expect is_proved("a^4+b^4+2*45^4 >= 4*45^2ab")
+  expect decide(asked("x^3 + 2*2027^3 >= 3*2027^2x", "x")) is :proved(_, _, _)
+}
