@@ -194,3 +194,22 @@ test "easy problems are proved with large numbers in them too" {
   expect is_proved("a^4+b^4+2*45^4 >= 4*45^2ab")
   expect decide(asked("x^3 + 2*2027^3 >= 3*2027^2x", "x")) is :proved(_, _, _)
 }
+
+// The ticket promises these up to 10,000. slow/years.py tries every one.
+type Large = Int where 0 <= it <= 10_000
+
+test "a problem that's tight at n is proved, whatever n is" (n: Large) {
+  (text, nonnegative) = each(
+    ("(x - n)^2(x^2 + 1) >= 0", ""),
+    ("x^4 + 3*n^4 >= 4*n^3x", ""),
+    ("x^3 + 2*n^3 >= 3*n^2x", "x"),
+    ("a^4 + b^4 + 2*n^4 >= 4*n^2ab", ""),
+    ("(x + n)^2(x^2 - 3x + 7) >= 0", ""),
+    ("(n*x - 1)^2(x^2 + 1) >= 0", ""),
+    ("x^6 + 5*n^6 >= 6*n^5x", ""),
+    ("a^4 + 3*n^4b^4 >= 4*n^3ab^3", ""),
+    ("a^3 + b^3 + n^3 >= 3*n*ab", "ab"),
+  )
+
+  expect decide(asked(text.replace("n", "{n}"), nonnegative)) is :proved(_, _, _)
+}
