@@ -68,6 +68,8 @@ It exits with 0 for Proved, 1 for False, 2 if the question can't be read, and 3 
   positive: `(x^2 + y^2 + 1)` settles Motzkin's.
 - Undecided doesn't mean that there's no such mix. The search misses some, above all at high
   degrees, as with `(1 + x)^30 >= 1 + 30x` and `x^2026 + y^2026 + 1 >= 0`.
+- Large numbers are usually no trouble if the sides are equal at fractions, as they are in
+  `x^4 + 3*2027^4 >= 4*2027^3x`. Otherwise they can be: with 4 for the 3, that's Undecided.
 
 ## Conditions
 - `--given` takes two polynomials with `=`, `>=` or `<=` between them, or a chain such as
@@ -122,6 +124,8 @@ With conditions, the points are moved to meet them, in floats (src/region.stet) 
 after another (src/ladder.stet), ignoring multiples of the equations' gaps (src/ideal.stet).
 
 The second try is the same search again, if the sum is safe to divide by (src/divisor.stet).
+With no conditions, both are made once more if the walk downhill found the sides equal at other
+numbers than the small fractions, such as 2027. The squares then have to be 0 there too.
 
 ## What's proved, and what's tested
 **Checked on every run.** The searches aren't proved. Each answer that they propose is checked

@@ -38,9 +38,7 @@ pub fn decide(inequality: Inequality) -> Verdict {
     check.is_counterexample(inequality, point) and not check.is_true(inequality)
   }
 
-  problem = Problem.of(inequality)
-  var verdict = propose(problem)
-  if verdict is :undecided { verdict = propose_quotients(inequality, problem) }
+  verdict = all_tries(inequality, Problem.of(inequality))
   is_accepted = match verdict {
     :proved(mix, divisor, none) => check.accepts_proof(inequality, mix, divisor)
     :proved(mix, divisor, some(example)) => {
@@ -55,6 +53,26 @@ pub fn decide(inequality: Inequality) -> Verdict {
   }
 
   verdict
+}
+
+fn all_tries(inequality: Inequality, problem: Problem) -> Verdict {
+  verdict = both_tries(inequality, problem, each => propose(each))
+  if verdict is not :undecided or problem.has_conditions() { return verdict }
+  both_tries(inequality, problem, each => propose_from_far_zeros(each))
+}
+
+// The second try is for a proof of the difference times the sum of the variables.
+fn both_tries<E>(
+  inequality: Inequality,
+  problem: Problem,
+  search: fn(Problem) -> Verdict fails E,
+) -> Verdict {
+  verdict = search(problem)
+  if verdict is not :undecided { return verdict }
+  divisor = Divisor.of(inequality) else return :undecided
+  target = problem.target.mul(expansion.multiply_out(divisor.sum).polynomial)
+  :proved(mix, _, example) = search(Problem { ..problem, target }) else return :undecided
+  :proved(mix, divisor, example)
 }
 
 fn propose(problem: Problem) -> Verdict {
@@ -76,12 +94,18 @@ fn propose(problem: Problem) -> Verdict {
   }
 }
 
-// The second try, which is for a proof of the difference times the sum of the variables.
-fn propose_quotients(inequality: Inequality, problem: Problem) -> Verdict {
-  divisor = Divisor.of(inequality) else return :undecided
-  target = problem.target.mul(expansion.multiply_out(divisor.sum).polynomial)
-  :proved(mix, _, example) = propose(Problem { ..problem, target }) else return :undecided
-  :proved(mix, divisor, example)
+// The sides may be equal beyond the grid, as at x = 2027. Squares that are 0 there have numbers too
+// large to guess or to round. A search with conditions has used such zeros already.
+fn propose_from_far_zeros(problem: Problem) -> Verdict {
+  symmetry = Symmetry.of(problem)
+  findings = grid.search(problem)
+  near = representatives(symmetry, family.families(problem) else return :undecided)
+    .map(each => each.vanishing_at(problem, family.sample(findings.zeros)))
+  zeros = descent.search(problem).zeros
+  far = near.map(each => each.vanishing_at(problem, zeros))
+  if far == near { return :undecided }
+  found = simple_proof(problem, symmetry, far) else guide.find_proof(problem, symmetry, far)
+  :proved(found else return :undecided, none, findings.example)
 }
 
 // Tries simple squares first, since they make the proofs that are easiest to read.
