@@ -181,7 +181,7 @@ def checked_point(text, names, nonnegative, conditions, context):
     return values
 
 
-def answer(question, nonnegative, rng=None, given=(), is_possible=True):
+def answer(question, nonnegative, rng=None, given=(), is_possible=True, options=()):
     """Runs the program, checks what it prints, and returns its exit code.
 
     With an rng, the question is typed another way, but still checked against what it means.
@@ -194,6 +194,7 @@ def answer(question, nonnegative, rng=None, given=(), is_possible=True):
         arguments = [*(["--nonneg", ",".join(nonnegative)] if nonnegative else []), question]
     for chain in given:
         arguments += ["--given", respelled(chain, rng) if rng else chain]
+    arguments += options
     run = subprocess.run([os.environ["PROGRAM"], *arguments], capture_output=True, text=True)
     context = f"{arguments}\n{run.stdout}{run.stderr}"
     assert run.returncode in (PROVED, FALSE, UNDECIDED), context
