@@ -1,5 +1,7 @@
 #!/usr/bin/env python3
 """Checks that a condition which a proof doesn't need can't lose that proof."""
+import random
+
 import answers
 
 
@@ -21,4 +23,42 @@ def check_spare_bounds():
     check_proved(PAIRS, "abc", ["a^2 + b^2 + c^2 + a*b*c = 4", "a <= 2", "b <= 3"])
 
 
-check_spare_bounds()
+# Each is proved at once, and all ones meet its conditions.
+QUICK = [
+    (SUM, "abcd", ["a*b*c*d = 1"]),
+    (SUM, "", ["a*b*c*d = 1", "a >= 0", "b >= 0", "c >= 0", "d >= 0"]),
+    (CYCLE, "abcd", ["a*b*c*d = 1"]),
+    (PAIRS, "abc", ["a^2 + b^2 + c^2 + a*b*c = 4"]),
+    ("a^2*b + b^2*c + c^2*a >= 3*a*b*c", "abc", []),
+    ("a^4*b + b^4*c + c^4*d + d^4*a >= a*b*c*d*(a + b + c + d)", "abcd", []),
+    ("a^2*b*(a - b) + b^2*c*(b - c) + c^2*a*(c - a) >= 0", "abc", answers.TRIANGLE),
+    ("a^4 + b^4 + c^4 + 2027^4 >= 4*2027*a*b*c", "", []),
+]
+
+# All ones meet these too.
+BOUNDS = [
+    "{x} <= {n}", "{x} >= 1/{n}", "{x} + {y} <= {n}", "{x} + {y} >= {z}", "{x}*{y} <= {n}",
+    "{x}^2 + {y}^2 <= {n}",
+]
+EQUATIONS = ["{x}^2 + {y} = 2*{z}", "{x} + {n}*{y} = {n} + {z}"]
+
+
+def check_drawn(rng, forms):
+    """Shuffles a spare condition from each list of forms into each quick problem."""
+    for question, nonnegative, needed in QUICK:
+        given = list(needed)
+        for choices in forms():
+            x, y, z = rng.sample(answers.names_in(question), 3)
+            given.append(rng.choice(choices).format(x=x, y=y, z=z, n=rng.randint(3, 9)))
+        rng.shuffle(given)
+        check_proved(question, nonnegative, given)
+
+
+def main():
+    check_spare_bounds()
+    rng = random.Random(1)
+    check_drawn(rng, lambda: [BOUNDS] * rng.choice([2, 4, 20]) + [EQUATIONS] * rng.randint(0, 1))
+
+
+if __name__ == "__main__":
+    main()
