@@ -1,10 +1,7 @@
 # Notes
 
 ## Open questions about the spec
-- What should the second try do when a variable may be negative? The ticket doesn't say, but the sum
-  may then be negative too: `x = x^2/(x)` would prove `x >= 0` given `x^2 = 2`, which is false.
-  Rule 2 comes first, so there's no second try unless each variable is plainly at least 0 (see
-  below). A condition on the sum alone, such as `a + b + c >= 1`, doesn't count.
+None.
 
 ## Rules that must always hold
 1. Every proof, with its quotients added up, equals the difference between the two sides exactly.
@@ -16,16 +13,22 @@
    inequality.
 4. Being unable to find a proof is never reported as my inequality being false.
 5. The answer is about the inequality that I typed. What can't be read as one is refused.
-6. The answer uses just the conditions that I typed, and shows them all.
-7. The second try changes neither the answer nor the speed of a question that the first one settles.
+6. The answer is about all the conditions that I typed, spare ones included, and no others. It shows
+   them all.
+7. Apart from new refusals, a question that's settled keeps its verdict. If it takes under a second,
+   it keeps its text too, and about its speed.
+8. The same question gets the same answer every time, unless time or memory runs out.
 
 ## Other rules
 - When neither a proof nor a counterexample is found, there's a second try, with the difference
   times the sum of the variables. It gives a proof or Undecided, and never False. Each term of its
   proof ends with `/` and the sum in parentheses, in the variables' usual order, even if that's
   `/(x)`.
-- A variable is plainly at least 0 if `--nonneg` names it, or a condition has it alone on one side,
-  and at least or equal to something that plainly is, as in `0 <= a <= 1` or `a >= b >= c >= 0`.
+- There's no second try unless each variable is plainly at least 0. It is if `--nonneg` names it, or
+  a condition has it alone on one side, and at least or equal to something that plainly is, as in
+  `0 <= a <= 1` or `a >= b >= c >= 0`. A condition on the sum, such as `a + b >= 1`, doesn't count.
+- With no conditions, the second try waits until the first is over. With conditions, it needn't, so
+  a proof may have quotients though a longer search would find one without.
 - If every variable can be 0 at once, a remark under the quotients says that the inequality holds
   there too. That's checked exactly, and there's no second try if it doesn't.
 - A proof never splits into other cases. `>` and `<` are refused, in the inequality and in a
@@ -63,4 +66,3 @@
 - `--time` bounds both tries together, and by itself the reading, and that of each `--given`. It
   doesn't bound writing out an Undecided answer, which only shows with a divisor of millions of
   digits.
-- The same question gets the same answer every time, unless a limit on time or memory cuts it short.

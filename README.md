@@ -82,6 +82,9 @@ It exits with 0 for Proved, 1 for False, 2 if the question can't be read, and 3 
   Each equation may add one term at the end, which is any polynomial times its gap.
 - Impossible conditions make anything true. So a proof ends with numbers that meet them, or with
   `Found no numbers that meet the conditions. Check that some do.` Both exit with 0.
+- A spare condition, which the proof doesn't need, usually costs a few seconds at most. That's so
+  if the proof takes about a second or less without it, and the inequality is false without each of
+  the other conditions. The answer still lists it, and any numbers shown still meet it.
 - Only fractions are shown. So `x <= 1` given `x^2 = 2` is Undecided. Fractions are found readily on
   planes, on spheres and where an equation is linear in a variable, as `abc = 1` is. On others, such
   as `a^3 + b^3 + c^3 = 3`, only small ones are.
@@ -110,6 +113,7 @@ by the sum of the variables. Each term of that proof is divided by the sum.
 - A negative sum would prove nothing. So every variable has to be plainly at least 0, by `--nonneg`
   or by a condition such as `0 <= a <= 1` or `a >= b >= 0`. Otherwise there's no second try.
 - The last line is left out if the conditions rule that point out, as `abc = 1` does.
+- With conditions, it may come before the first try is over, if that's taking long.
 - `--time` covers both tries together. The second has a higher degree, and can take far longer.
 
 ## How it searches
@@ -122,6 +126,10 @@ An exact simplex method finds the weights (src/mix.stet).
 With conditions, the points are moved to meet them, in floats (src/region.stet) and then exactly
 (src/surface.stet). It looks for a proof that needs fewer conditions first. Then it tries one degree
 after another (src/ladder.stet), ignoring multiples of the equations' gaps (src/ideal.stet).
+
+If that's long or finds nothing, it makes a short detour: both tries, without the conditions that
+seem spare (src/spare.stet). Then it goes on from where it was. "Long" is by a count of the work done
+(src/effort.stet) and not by the clock, so a busy machine gives the same answer.
 
 The second try is the same search again, if the sum is safe to divide by (src/divisor.stet).
 With no conditions, both are made once more if the walk downhill found the sides equal at other
@@ -173,9 +181,11 @@ src/statement.stet says this exactly, and src/reading.stet defines what a printe
 - That the limits on time and memory stop the work. slow/memory.sh, which is run by hand, fills the
   real 4 GiB, and the other tests use smaller limits.
 - That each equation adds at most one term, and that those come last.
-- That a divisor is the sum of the variables, in order. That the second try comes only after the
-  first has failed, and only if each variable is plainly at least 0.
-- How often the searches succeed, including the one for numbers that meet the conditions.
+- That a divisor is the sum of the variables, in order. When the second try comes, and that it
+  does only if each variable is plainly at least 0.
+- How often the searches succeed, including the one for numbers that meet the conditions, and how
+  soon. test/spare.py adds spare conditions to quick proofs. slow/years.py, which is run by hand,
+  puts every number up to 10,000 in four easy problems.
 
 test/answers.py also rechecks printed answers, first lines included, with its own parser and
 arithmetic. It asks known inequalities and random ones, with and without conditions, in the

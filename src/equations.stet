@@ -2,6 +2,7 @@
 // which says that their coefficients add up to the same as the target's. If the problem has
 // equations of its own, these first replace some monomials, which then need no equation.
 import big { Integer }
+import ./effort { Effort }
 import ./fraction
 import ./ideal { Ideal, Multiple }
 import ./monomial { Monomial }
@@ -65,6 +66,7 @@ pub fn Equations.column(edit self, polynomial: Polynomial) -> Column {
     }
   }
 
+  Effort.spend(300.0 * F64(polynomial.terms.size + totals.size))
   entries = totals.map((row, value) => Entry { row, value })
   entries.filter(entry => not entry.value.is_zero()).sorted_by(entry => entry.row)
 }

@@ -1,6 +1,7 @@
 // Estimates a polynomial in floating point, to pick the points that are worth evaluating exactly.
 // It works with logarithms, so that no coefficient or power is too large for it.
 import big { Integer }
+import ./effort { Effort }
 import ./polynomial { Polynomial }
 
 // An estimate that's closer to 0 than this may have the wrong sign.
@@ -56,6 +57,7 @@ pub fn Estimator.relative_slopes(self, point: [F64]) -> List<F64> {
 
 // Returns each term's value over the size of the largest, or nothing if they're all 0.
 fn Estimator.term_values(self, point: [F64]) -> List<F64> {
+  Effort.spend(10.0 * F64(point.size + @terms.size))
   logs = point.map(coordinate => coordinate.abs().ln())
   var values = @terms.map(term => {
     term.log_size + term.powers.sum(power => power.exponent * logs[power.variable])

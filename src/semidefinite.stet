@@ -3,6 +3,7 @@
 // It starts from identity matrices, and moves toward meeting the equations while it keeps as far
 // from singular as it can. So it ends near the center of all the solutions, and the matrices are
 // nearly singular only in the ways that every solution is singular.
+import ./effort { Effort }
 import ./matrix { Equation, Matrix }
 
 const max_steps = 150
@@ -25,6 +26,7 @@ pub fn solve(blocks: [Block], right_sides: [F64]) -> Solution? {
 
   var unmet = 1.0  // the share of the first mismatch that's left
   for _ in 0..max_steps {
+    Effort.spend(0.3 * F64(start.independent.size).powi(2) * F64(at_identity.size))
     all = equations(blocks, roots, right_sides)
     basis = matrix.orthonormal(start.independent.map(row => all[row]), 0.0).equations
     var to_center = copy at_identity, to_solution = List.filled(at_identity.size, 0.0)

@@ -1,6 +1,7 @@
 // Finds positive weights that mix some columns into a target, by the first phase of the simplex
 // method. Floating point only guides its choices, so the weights are exact.
 import big { Integer }
+import ./effort { Effort }
 import ./fraction { Fraction }
 
 pub data Entry { row: Size, value: Integer }
@@ -13,8 +14,10 @@ pub data Weight { column: Size, amount: Fraction }
 // Returns none only if there are no such weights. Columns that aren't needed are left out.
 pub fn solve(columns: [Column], target: [Integer]) -> List<Weight>? {
   directions = columns.map(column => unit_length(column))
+  entry_count = columns.sum(column => column.size)
   var tableau = Tableau(target)
   while tableau.rows.any(row => row.column is none and not row.value.is_zero()) {
+    Effort.spend(1.5 * F64(entry_count))
     entering = try most_useful(columns, directions, tableau.prices())
     tableau.enter(entering, columns[entering])
   }
@@ -103,12 +106,14 @@ fn Tableau.enter(edit self, entering: Size, column: Column) {
   rates = @rows.map(row => dot(row.inverse, column))
   leaving = @first_to_run_out(rates)
   pivot = @rows[leaving]
+  steps_per_number = 2.0 * effort.to_multiply(F64(@determinant.magnitude.bit_length()))
   for at, rate in rates {
     if at == leaving or (rate.is_zero() and rates[leaving] == @determinant) { continue }
     step = Elimination { keep: rates[leaving], remove: rate, divisor: @determinant }
     edit row = @rows[at]
     step.apply(edit row.value, pivot.value)
     for k, number in pivot.inverse { step.apply(edit row.inverse[k], number) }
+    Effort.spend(F64(row.inverse.count(number => not number.is_zero())) * steps_per_number)
   }
 
   @rows[leaving].column = entering

@@ -4,6 +4,7 @@ import ./check
 import ./completion
 import ./descent
 import ./divisor { Divisor }
+import ./effort { Allowance, Effort, Stopped }
 import ./expansion
 import ./expression { Expression, Point }
 import ./family { Family }
@@ -13,7 +14,11 @@ import ./inequality { Inequality }
 import ./ladder
 import ./mix
 import ./problem { Problem }
+import ./spare
 import ./symmetry { Symmetry }
+
+// A search is long after this many steps. That takes over a second, and usually under three.
+const patience = 1.5e9
 
 // A proof may divide its mix by the sum of the variables. It comes with an example of numbers that
 // meet the conditions, if any were found.
@@ -38,7 +43,7 @@ pub fn decide(inequality: Inequality) -> Verdict {
     check.is_counterexample(inequality, point) and not check.is_true(inequality)
   }
 
-  verdict = all_tries(inequality, Problem.of(inequality))
+  verdict = search_with_detour(inequality, Problem.of(inequality))
   is_accepted = match verdict {
     :proved(mix, divisor, none) => check.accepts_proof(inequality, mix, divisor)
     :proved(mix, divisor, some(example)) => {
@@ -53,6 +58,65 @@ pub fn decide(inequality: Inequality) -> Verdict {
   }
 
   verdict
+}
+
+// Each condition makes far more terms to search, so a spare one can put a proof out of reach. If
+// the search is long or finds nothing, it makes one *detour*, to look without the spare conditions.
+fn search_with_detour(inequality: Inequality, problem: Problem) -> Verdict {
+  var detour = Detour { inequality, problem }
+  verdict = with Effort = edit detour {
+    all_tries(inequality, problem) catch Stopped {} { :undecided }
+  }
+
+  if verdict is not :undecided { return verdict }
+  detour.make()
+  detour.verdict else :undecided
+}
+
+type Detour {
+  inequality: Inequality,
+  problem: Problem,
+  steps: F64 = 0.0,
+  verdict: Verdict? = none,  // once it's been made
+}
+
+// If the detour finds nothing, the search goes on from where it was, and so loses none of its work.
+Detour is Effort {
+  fn spend(edit self, steps: F64) {
+    @steps += steps
+    if @steps > patience { @make() }
+    if @verdict is some(:proved(_, _, _)) { fail Stopped {} }
+  }
+}
+
+fn Detour.make(edit self) {
+  if @verdict is none { @verdict = propose_without_spares(@inequality, @problem) }
+}
+
+// An equation can help a proof even if it's spare, so at first only bounds are dropped.
+fn propose_without_spares(inequality: Inequality, problem: Problem) -> Verdict {
+  var tried: List<Problem> = [problem]
+  for kind in spare.Kind.all {
+    verdict = with Effort = Allowance { steps: patience } {
+      fewer = spare.dropped(problem, kind)
+      if tried.has(fewer) { continue }
+      tried.push(fewer)
+      all_tries(inequality, fewer)
+    } catch _ {
+      continue
+    }
+
+    if verdict is :proved(mix, divisor, _) { return :proved(mix, divisor, quick_example(problem)) }
+  }
+
+  :undecided
+}
+
+// An example has to meet the spare conditions too.
+fn quick_example(problem: Problem) -> Point? {
+  with Effort = Allowance { steps: patience } {
+    (grid.search(problem).example else descent.example(problem)) catch _ { none }
+  }
 }
 
 fn all_tries(inequality: Inequality, problem: Problem) -> Verdict {

@@ -1,0 +1,59 @@
+// Guesses which of a problem's conditions are spare: those that the search for a counterexample
+// doesn't miss. A wrong guess only costs time, since a proof from fewer conditions still holds.
+import ./descent
+import ./grid
+import ./problem { Gap, Problem }
+
+pub table Kind | has_equations: Bool {
+  bounds       | false
+  conditions   | true
+}
+
+data Condition { gap: Gap, is_equation: Bool }
+
+// Drops the spare conditions of this kind. Of two that would each do, it keeps the lower degree.
+pub fn dropped(problem: Problem, kind: Kind) -> Problem {
+  // A bound such as a >= 0 does the work of --nonneg, which a proof may need even if it's implied.
+  var kept = Problem { ..copy problem, bounds: problem.bounds.filter(gap => is_sign(gap)) }
+  var doubtful =
+    problem.bounds.filter(gap => not is_sign(gap)).map(gap => Condition { gap, is_equation: false })
+  if kind.has_equations {
+    doubtful = kept.equations.map(gap => Condition { gap, is_equation: true }) + doubtful
+    kept.equations.clear()
+  }
+
+  extra = needed(kept, doubtful.sorted_by(each => each.gap.polynomial.degree()))
+  wanted = and_given(kept, extra)
+  Problem {
+    ..problem,
+    bounds: problem.bounds.filter(gap => wanted.bounds.has(gap)),
+    equations: problem.equations.filter(gap => wanted.equations.has(gap)),
+  }
+}
+
+fn is_sign(bound: Gap) -> Bool {
+  bound.polynomial.terms is [only] and only.monomial.degree() == 1 and not only.coefficient.negative
+}
+
+// Returns those of the doubtful conditions that have to be added to the problem's, as early in the
+// list as they can be. Halving it makes that quick when most are spare.
+fn needed(problem: Problem, doubtful: [Condition]) -> List<Condition> {
+  if doubtful.is_empty() or seems_true(problem) { return [] }
+  if doubtful.size == 1 { return copy doubtful }
+  (early, late) = (doubtful[..doubtful.size / 2], doubtful[doubtful.size / 2..])
+  from_late = needed(and_given(problem, early), late)
+  needed(and_given(problem, from_late), early) + from_late
+}
+
+fn seems_true(problem: Problem) -> Bool {
+  grid.search(problem).counterexample is none and descent.search(problem).counterexample is none
+}
+
+fn and_given(problem: Problem, conditions: [Condition]) -> Problem {
+  Problem {
+    ..problem,
+    bounds: problem.bounds + conditions.filter(each => not each.is_equation).map(each => each.gap),
+    equations: problem.equations
+      + conditions.filter(each => each.is_equation).map(each => each.gap),
+  }
+}
