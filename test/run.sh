@@ -35,6 +35,18 @@ expect_exit 3 timeout 30 "$PROGRAM" --time 3s --nonneg all \
   'a^7b + 2b^7c + 3c^7d + 4d^7a + (a - b)^2(c - 2d)^6 >= a^2b^2c^2d^2'
 expect_text out 'Ran out of time after 3s'
 
+expect_exit 0 "$PROGRAM" --time 10s 'x^2+y^2 >= 2xy' --given 'x^2027+y^2027=2'
+diff - out <<'END'
+Proved: x^2 + y^2 >= 2*x*y
+for all real x, y
+given x^2027 + y^2027 = 2
+
+x^2 + y^2 - 2*x*y
+  = (x - y)^2
+
+The conditions hold at x = 1, y = 1
+END
+
 expect_exit 2 "$PROGRAM" --time 1s 'x/3^999999999 >= 0'
 expect_text err 'too large to work out'
 
