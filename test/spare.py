@@ -43,11 +43,29 @@ BOUNDS = [
 EQUATIONS = ["{x}^2 + {y} = 2*{z}", "{x} + {n}*{y} = {n} + {z}"]
 
 
-def check_drawn(rng, forms):
-    """Shuffles a spare condition from each list of forms into each quick problem."""
+# Each makes a different part of the search for fractions costly. All ones meet them.
+POWERS = [
+    "a^{n} + b^{n} = 2", "a^{n} + b = 2", "a^{n} + b^2 = 2", "a^{n}*b^{n} = 1", "a^{n} = 1",
+    "a^{n} = b^{m}", "a^{n} + b^{n} <= 2", "a^{n} + b^{m} = 2*c^{n}",
+]
+
+
+def check_high_powers(rng):
+    for form in POWERS:
+        n = rng.randint(1000, 3000)
+        question, nonnegative, needed = rng.choice([
+            ("a^2 + b^2 >= 2*a*b", "", []),
+            ("a^2 + b^2 >= 2", "", ["a + b = 2"]),
+            ("a + b + c >= 3", "abc", ["a*b*c = 1"]),
+        ])
+        check_proved(question, nonnegative, [form.format(n=n, m=n - 1), *needed])
+
+
+def check_drawn(rng):
+    """Shuffles some spare conditions into each quick problem."""
     for question, nonnegative, needed in QUICK:
         given = list(needed)
-        for choices in forms():
+        for choices in [BOUNDS] * rng.choice([2, 4, 20]) + [EQUATIONS] * rng.randint(0, 1):
             x, y, z = rng.sample(answers.names_in(question), 3)
             given.append(rng.choice(choices).format(x=x, y=y, z=z, n=rng.randint(3, 9)))
         rng.shuffle(given)
@@ -56,8 +74,8 @@ def check_drawn(rng, forms):
 
 def main():
     check_spare_bounds()
-    rng = random.Random(1)
-    check_drawn(rng, lambda: [BOUNDS] * rng.choice([2, 4, 20]) + [EQUATIONS] * rng.randint(0, 1))
+    check_drawn(random.Random(1))
+    check_high_powers(random.Random(2))
 
 
 if __name__ == "__main__":
