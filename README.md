@@ -84,7 +84,8 @@ It exits with 0 for Proved, 1 for False, 2 if the question can't be read, and 3 
   `Found no numbers that meet the conditions. Check that some do.` Both exit with 0.
 - A spare condition, which the proof doesn't need, usually costs a few seconds at most. That's so
   if the proof takes about a second or less without it, and the inequality is false without each of
-  the other conditions. The answer still lists it, and any numbers shown still meet it.
+  the other conditions. It may have a high degree, as `x^2027 + y^2027 = 2` does. The answer still
+  lists it, and any numbers shown still meet it.
 - Only fractions are shown. So `x <= 1` given `x^2 = 2` is Undecided. Fractions are found readily on
   planes, on spheres and where an equation is linear in a variable, as `abc = 1` is. On others, such
   as `a^3 + b^3 + c^3 = 3`, only small ones are.

@@ -126,7 +126,11 @@ fn largest_size(point: [F64]) -> F64 {
 
 // Rounds more and more finely, until the point is one that's wanted. A walk can't reach 0, so this
 // also tries 0 for the coordinates that are far smaller than the largest.
-fn simplest_near(surface: Surface, point: [F64], is_wanted: fn(Point) -> Bool) -> Point? {
+fn simplest_near<E>(
+  surface: Surface,
+  point: [F64],
+  is_wanted: fn(Point) -> Bool fails E,
+) -> Point? {
   var share = 1.0
   while share > 1e-14 {
     for negligible in [share * largest_size(point), 0.0] {

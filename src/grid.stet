@@ -1,9 +1,11 @@
 // Tries small fractions for the variables, simplest first.
+import big { Integer }
 import random
 import ./estimate { Estimator }
 import ./expansion
 import ./expression { Expression, Point }
 import ./fraction { Fraction }
+import ./polynomial { Polynomial }
 import ./problem { Problem }
 import ./region { Region }
 import ./surface { Surface }
@@ -26,18 +28,25 @@ pub data Findings {
   example: Point? = none,   // the first point that met the conditions
 }
 
+// Stops at the first point that meets the conditions, which is a counterexample to -1 >= 0. Solving
+// equations of a high degree is slow, so it first tries the small fractions as they are.
+pub fn example(problem: Problem) -> Point? {
+  hopeless = Problem { ..problem, target: Polynomial.constant(Integer.from_int(-1)) }
+  search(hopeless, may_solve: false).example else search(hopeless).example
+}
+
 // Tries every point of each height for as long as there's time for them all, and then a sample.
-pub fn search(problem: Problem) -> Findings {
+pub fn search(problem: Problem, may_solve: Bool = true) -> Findings {
   var survey = Survey {
     estimator: Estimator(problem.target),
     target: expansion.to_expression(problem.target),
     region: Region.of(problem),
-    surface: Surface.of(problem),
+    surface: if may_solve { Surface.of(problem) } else { Surface.trivial() },
   }
 
   budget = min(max_points, max_terms_estimated / (problem.term_count() + 1))
   var sweeps = List<Sweep>()
-  if not problem.equations.is_empty() {
+  if may_solve and not problem.equations.is_empty() {
     choices = List.filled_by(max_height, at => free_choices_up_to(at + 1, problem, survey.surface))
     sweeps.push(Sweep { choices, budget: budget / cost_of_solving, solves: true })
   }

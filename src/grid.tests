@@ -26,12 +26,12 @@ test "the points of equality are collected" {
     == ["0", "3/2"]
 }
 
-fn example(nonnegative: Str, given: Str) -> Text {
+fn first_example(nonnegative: Str, given: Str) -> Text {
   search(Problem.of(asked("0 >= 0", nonnegative, given))).example.map(point => shown(point))
     else "none"
 }
 
-test example {
+test first_example {
   "", "a + b = 1"                            => "1 0"
   "", "a + b = 1000; a - b = 1/1000"         => "1000001/2000 999999/2000"
   "", "abc = 1001"                           => "1001 1 1"
@@ -42,4 +42,13 @@ test example {
   "", "a^2026 = 1; b = a + 1000"             => "1 1001"
   "", "a^2 = 2"                              => "none"
   "ab", "a + b = -1"                         => "none"
+}
+
+test "an example is found without solving an equation that's costly" {
+  given = each("a + b + c = 3; a^2027 + b^2027 + c^2027 = 3", "a = b = c; a^2027 + b = 2")
+  expect example(Problem.of(asked("0 >= 0", "", given))).map(point => shown(point)) == "1 1 1"
+}
+
+test "an example that isn't small is solved for" {
+  expect example(Problem.of(asked("0 >= 0", "", "a = 2027"))).map(point => shown(point)) == "2027"
 }

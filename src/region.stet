@@ -1,4 +1,5 @@
 // The points that meet a problem's conditions.
+import ./effort { Effort }
 import ./estimate { Estimator }
 import ./expression { Expression, Point }
 import ./matrix { Equation }
@@ -7,10 +8,15 @@ import ./problem { Gap, Problem }
 // Newton's method stops when every relative value is this close to what its condition asks.
 const tolerance = 1e-13
 
-data Limit { estimator: Estimator, gap: Expression, is_equation: Bool }
+data Limit { estimator: Estimator, gap: Expression, degree: Int, is_equation: Bool }
 
 fn Limit.of(gap: Gap, is_equation: Bool) -> Limit {
-  Limit { estimator: Estimator(gap.polynomial), gap: gap.written, is_equation }
+  Limit {
+    estimator: Estimator(gap.polynomial),
+    gap: gap.written,
+    degree: gap.polynomial.degree(),
+    is_equation,
+  }
 }
 
 pub type Region { is_nonnegative: List<Bool>, limits: List<Limit> }
@@ -28,7 +34,9 @@ pub fn Region.has(self, point: Point) -> Bool {
     if is_nonnegative and point.numerators[variable].negative { return false }
   }
 
+  bits = effort.bits(point.denominator)
   @limits.all(limit => {
+    Effort.spend(effort.to_multiply(F64(limit.degree) * bits))
     sign = limit.gap.evaluate(point).sign()
     sign == 0 or (sign > 0 and not limit.is_equation)
   })

@@ -60,6 +60,7 @@ pub fn solve(blocks: [Block], right_sides: [F64]) -> Solution? {
 fn equations(blocks: [Block], roots: [Matrix], right_sides: [F64]) -> List<Equation> {
   var found = right_sides.map(right => Equation { left: [], right })
   for at, block in blocks {
+    Effort.spend((0.1 * F64(block.cells.size) + F64(right_sides.size)) * F64(block.size).powi(2))
     var halves = List.filled(right_sides.size, matrix.zero(block.size))
     for cell in block.cells {
       for k, factor in roots[at][cell.i] {

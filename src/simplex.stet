@@ -106,7 +106,7 @@ fn Tableau.enter(edit self, entering: Size, column: Column) {
   rates = @rows.map(row => dot(row.inverse, column))
   leaving = @first_to_run_out(rates)
   pivot = @rows[leaving]
-  steps_per_number = 2.0 * effort.to_multiply(F64(@determinant.magnitude.bit_length()))
+  steps_per_number = 2.0 * effort.to_multiply(effort.bits(@determinant))
   for at, rate in rates {
     if at == leaving or (rate.is_zero() and rates[leaving] == @determinant) { continue }
     step = Elimination { keep: rates[leaving], remove: rate, divisor: @determinant }

@@ -115,7 +115,7 @@ fn propose_without_spares(inequality: Inequality, problem: Problem) -> Verdict {
 // An example has to meet the spare conditions too.
 fn quick_example(problem: Problem) -> Point? {
   with Effort = Allowance { steps: patience } {
-    (grid.search(problem).example else descent.example(problem)) catch _ { none }
+    (grid.example(problem) else descent.example(problem)) catch _ { none }
   }
 }
 

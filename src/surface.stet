@@ -5,6 +5,7 @@
 // other equations. Any that are left are solved where their roots happen to be fractions.
 import big { Integer }
 import random
+import ./effort { Effort }
 import ./expression { Point }
 import ./fraction { Fraction }
 import ./monomial { Monomial }
@@ -13,6 +14,7 @@ import ./problem { Problem }
 
 const anchor_tries = 2000
 const max_anchors = 2
+const steps_per_term = 90.0
 
 // The polynomial is made 0 by choosing the variable, or by sliding along a line through an anchor.
 data Step { polynomial: Polynomial, variable: Size, anchors: List<List<Fraction>> = [] }
@@ -26,6 +28,8 @@ fn Step.is_solvable(self) -> Bool { @degree() <= 2 }
 
 // No step changes a variable of those before it.
 pub type Surface { steps: List<Step> }
+
+pub fn Surface.trivial() -> Surface { Surface { steps: [] } }
 
 pub fn Surface.of(problem: Problem) -> Surface {
   var equations = problem.equations.map(gap => gap.polynomial), linear = List<Step>()
@@ -89,6 +93,7 @@ fn eliminated(polynomial: Polynomial, step: Step) -> Polynomial {
   top = rest.scaled(Integer.from_int(-1))
   var total = Polynomial.of([]), bottom = Polynomial.constant(fraction.one())
   for factor in reverse powers_of(step.variable, polynomial) {
+    Effort.spend(steps_per_term * F64(total.terms.size) * F64(top.terms.size))
     total = total.mul(top).add(factor.mul(bottom))
     bottom = bottom.mul(slope)
   }
@@ -176,7 +181,9 @@ data Line { from: List<Fraction>, to: List<Fraction> }
 
 // Returns the points where the polynomial is 0, as far as they can be found and are fractions.
 fn Line.crossings(self, polynomial: Polynomial) -> List<List<Fraction>> {
-  roots(@restricted(polynomial)).map(t => List.filled_by(@from.size, at => {
+  found = roots(@restricted(polynomial))
+  Effort.spend(found.sum(t => effort.to_reduce(effort.bits(t.denominator))))
+  found.map(t => List.filled_by(@from.size, at => {
     @from[at].add(t.mul(@to[at].add(@from[at].neg()))).reduced()
   }))
 }
@@ -191,6 +198,7 @@ fn Line.restricted(self, polynomial: Polynomial) -> Polynomial {
 
   degree = polynomial.degree()
   Polynomial.of(polynomial.terms.flat_map(term => {
+    Effort.spend(steps_to_expand(term.monomial, coordinates))
     padding = ends.denominator.pow(degree - term.monomial.degree())
     var product = Polynomial.constant(term.coefficient.mul(padding))
     for variable, exponent in term.monomial.exponents {
@@ -199,6 +207,20 @@ fn Line.restricted(self, polynomial: Polynomial) -> Polynomial {
 
     product.terms
   }))
+}
+
+// There's a squaring for each bit of an exponent. But most of the work is the last product, of two
+// halves that have gained a term with each power of a coordinate that has two.
+fn steps_to_expand(monomial: Monomial, coordinates: [Polynomial]) -> F64 {
+  var squarings = 0.0, half_terms = 1.0, half_bits = 0.0
+  for variable, exponent in monomial.exponents {
+    terms = coordinates[variable].terms
+    squarings += F64(exponent + 1).log2()
+    if terms.size > 1 { half_terms += F64(exponent / 2) }
+    half_bits += F64(exponent) * terms.sum(term => effort.bits(term.coefficient)) / 4.0
+  }
+
+  steps_per_term * squarings + half_terms.powi(2) * (steps_per_term + effort.to_multiply(half_bits))
 }
 
 // Finds the roots that are fractions, if it's a power of t times a quadratic at most. If every
