@@ -73,12 +73,12 @@ fn dot(numbers: [Integer], column: Column) -> Integer {
 }
 
 // Of columns that are about as useful, this takes the first, so put the simplest first.
-fn most_useful(columns: [Column], directions: [List<F64>], prices: [Integer]) -> Size? {
+fn most_useful(columns: [Column], directions: [List<Rough>], prices: [Integer]) -> Size? {
   rough_prices = proportions(prices)
   var best: Size? = none, best_gain = 1e-12
-  for at, column in columns {
+  for at, direction in directions {
     var gain = 0.0
-    for k, entry in column { gain += rough_prices[entry.row] * directions[at][k] }
+    for entry in direction { gain += rough_prices[entry.row] * entry.value }
     if gain > best_gain * 1.000001 { (best, best_gain) = (at, gain) }
   }
 
@@ -96,10 +96,13 @@ pub fn proportions(numbers: [Integer]) -> List<F64> {
   numbers.map(number => number.divide_to_float(largest) else panic("it's from -1 to 1"))
 }
 
-fn unit_length(column: Column) -> List<F64> {
+// It has its own row, so that the search for a column needn't read the far larger exact entries.
+data Rough { row: Size, value: F64 }
+
+fn unit_length(column: Column) -> List<Rough> {
   values = proportions(column.map(entry => entry.value))
   length = values.sum(value => value * value).sqrt()
-  values.map(value => value / length)
+  List.filled_by(column.size, at => Rough { row: column[at].row, value: values[at] / length })
 }
 
 fn Tableau.enter(edit self, entering: Size, column: Column) {
@@ -124,8 +127,11 @@ fn Tableau.enter(edit self, entering: Size, column: Column) {
 data Elimination { keep: read Integer, remove: read Integer, divisor: read Integer }
 
 fn Elimination.apply(self, edit number: Integer, in_pivot_row: Integer) {
-  if number.is_zero() and (@remove.is_zero() or in_pivot_row.is_zero()) { return }
-  number = fraction.divide_exactly(number.mul(@keep).sub(in_pivot_row.mul(@remove)), @divisor)
+  removes_nothing = @remove.is_zero() or in_pivot_row.is_zero()
+  if number.is_zero() and removes_nothing { return }
+  var scaled = number.mul(@keep)
+  if not removes_nothing { scaled = scaled.sub(in_pivot_row.mul(@remove)) }
+  number = fraction.divide_exactly(scaled, @divisor)
 }
 
 fn Tableau.first_to_run_out(self, rates: [Integer]) -> Size {
