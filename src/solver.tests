@@ -199,6 +199,7 @@ test "easy problems are proved with large numbers in them too" {
 type Large = Int where 0 <= it <= 10_000
 
 test "a problem that's tight at n is proved, whatever n is" (n: Large) {
+  set_time_limit(120s)
   (text, nonnegative) = each(
     ("(x - n)^2(x^2 + 1) >= 0", ""),
     ("x^4 + 3*n^4 >= 4*n^3x", ""),

@@ -1,19 +1,31 @@
 #!/usr/bin/env python3
 """Checks that a condition which a proof doesn't need can't lose that proof."""
+import functools
 import random
+import time
 
 import answers
-
-
-# --time counts processor time, so a busy machine doesn't change the answer.
-def check_proved(question, nonnegative, given):
-    code = answers.answer(question, nonnegative, given=given, options=["--time", "10s"])
-    assert code == answers.PROVED, (question, given)
-
 
 SUM = "a + b + c + d >= 4"
 CYCLE = "a^2*b + b^2*c + c^2*d + d^2*a >= 4"
 PAIRS = "a*b + b*c + c*a - a*b*c <= 2"
+
+
+@functools.cache
+def seconds_allowed():
+    """It's 10 for a release, which takes half a second over this problem.
+
+    Without --thorough, `stet test --scripts` makes a build that's several times slower.
+    """
+    start = time.monotonic()
+    answers.answer(PAIRS, "abc", given=["a^2 + b^2 + c^2 + a*b*c = 4"])
+    return max(10, int(16 * (time.monotonic() - start)))
+
+
+def check_proved(question, nonnegative, given):
+    options = ["--time", f"{seconds_allowed()}s"]
+    code = answers.answer(question, nonnegative, given=given, options=options)
+    assert code == answers.PROVED, (question, given)
 
 
 def check_spare_bounds():
