@@ -85,7 +85,8 @@ It exits with 0 for Proved, 1 for False, 2 if the question can't be read, and 3 
 - A spare condition, which the proof doesn't need, usually costs a few seconds at most. That's so
   if the proof takes about a second or less without it, and the inequality is false without each of
   the other conditions. It may have a high degree, as `x^2027 + y^2027 = 2` does. The answer still
-  lists it, and any numbers shown still meet it.
+  lists it, and any numbers shown still meet it. Looking for such a proof can add a few seconds to
+  a long search that needs every condition.
 - Only fractions are shown. So `x <= 1` given `x^2 = 2` is Undecided. Fractions are found readily on
   planes, on spheres and where an equation is linear in a variable, as `abc = 1` is. On others, such
   as `a^3 + b^3 + c^3 = 3`, only small ones are.
@@ -129,12 +130,12 @@ With conditions, the points are moved to meet them, in floats (src/region.stet) 
 after another (src/ladder.stet), ignoring multiples of the equations' gaps (src/ideal.stet).
 
 If that's long or finds nothing, it makes a short detour: both tries, without the conditions that
-seem spare (src/spare.stet). Then it goes on from where it was. "Long" is by a count of the work done
-(src/effort.stet) and not by the clock, so a busy machine gives the same answer.
+seem spare (src/spare.stet). Then it goes on from where it was. "Long" is by a count of the work
+done (src/effort.stet) and not by the clock, so a busy machine gives the same answer.
 
 The second try is the same search again, if the sum is safe to divide by (src/divisor.stet).
-With no conditions, both are made once more if the walk downhill found the sides equal at other
-numbers than the small fractions, such as 2027. The squares then have to be 0 there too.
+If both fail with no conditions, they're made once more if the walk downhill found that the sides
+are equal at larger numbers, such as 2027. The squares then have to be 0 there too.
 
 ## What's proved, and what's tested
 **Checked on every run.** The searches aren't proved. Each answer that they propose is checked

@@ -17,7 +17,7 @@ import ./problem { Problem }
 import ./spare
 import ./symmetry { Symmetry }
 
-// A search is long after this many steps. That takes over a second, and usually under three.
+// A search is long after this many steps. That takes over a second, and usually under four.
 const patience = 1.5e9
 
 // A proof may divide its mix by the sum of the variables. It comes with an example of numbers that

@@ -1,5 +1,5 @@
-// Guesses which of a problem's conditions are spare: those that the search for a counterexample
-// doesn't miss. A wrong guess only costs time, since a proof from fewer conditions still holds.
+// Guesses which of a problem's conditions are spare: no counterexample turns up without them. A
+// wrong guess only costs time, since a proof from fewer conditions holds under them all.
 import ./descent
 import ./grid
 import ./problem { Gap, Problem }
