@@ -57,7 +57,7 @@ pub fn Estimator.relative_slopes(self, point: [F64]) -> List<F64> {
 
 // Returns each term's value over the size of the largest, or nothing if they're all 0.
 fn Estimator.term_values(self, point: [F64]) -> List<F64> {
-  Effort.spend(10.0 * F64(point.size + @terms.size))
+  Effort.spend(4.0 * F64(point.size) + 12.0 * F64(@terms.size))
   logs = point.map(coordinate => coordinate.abs().ln())
   var values = @terms.map(term => {
     term.log_size + term.powers.sum(power => power.exponent * logs[power.variable])

@@ -236,3 +236,18 @@ test "a detour stops a long search only if it has found a proof" {
     if is_proved { expect Effort.spend(1.0) fails Stopped {} } else { Effort.spend(patience) }
   }
 }
+
+// A detour would print quotients for these, or slow them down.
+test "a search that takes under a second makes no detour" {
+  set_time_limit(120s)
+  names = List.filled_by(35, at => "x{at}")
+  inequality = each(
+    asked("a + b + c + d >= 4", "abcd", "abcd = 1; a >= b >= c >= d"),
+    asked("a^2b + b^2c + c^2d + d^2a >= 4", "abcd", "abcd = 1; d <= 5"),
+    asked("{names.join("+")} <= 35", "", names.map(name => "{name} <= 1").join(";")),
+  )
+
+  var detour = Detour { inequality, problem: Problem.of(inequality) }
+  verdict = with Effort = edit detour { all_tries(inequality, Problem.of(inequality)) }
+  expect verdict is :proved(_, none, _) and detour.verdict is none
+}
