@@ -341,3 +341,55 @@ test "a Greek letter's name is refused, and isn't read as a product" with scenar
   expect_refusal("rho^2+r^2+h^2>=2*rho*r", "column 1: rho {cure}")
   expect_refusal("m*mu^2>=0", "column 3: mu {cure}")
 }
+
+test "a bound does the work of --nonneg, and multiplies terms as it was typed" with scenarios {
+  expect_answer("a^2b+b^2c+c^2a>=3abc --nonneg a,b --given '0 <= c'", 0, """
+    Proved: a^2*b + b^2*c + c^2*a >= 3*a*b*c
+    for all real c and all a, b >= 0
+    given 0 <= c
+
+    a^2*b + b^2*c + c^2*a - 3*a*b*c
+      = 1/2*(a*c - b*c)^2/(a + b + c)
+      + 1/2*(a*b - b*c)^2/(a + b + c)
+      + 1/2*(a*b - a*c)^2/(a + b + c)
+      + a*b*(a - c)^2/(a + b + c)
+      + a*(c - 0)*(b - c)^2/(a + b + c)
+      + b*(c - 0)*(a - b)^2/(a + b + c)
+
+    The divisor is 0 only where every variable is 0, and the inequality holds there too.
+
+    The conditions hold at a = 0, b = 0, c = 0
+    """)
+}
+
+test "there's no second try if a bound doesn't have its variable alone" with scenarios {
+  expect_answer("a^2b+b^2c+c^2a>=3abc --nonneg a,b --given '2c >= 0'", 3, """
+    Undecided: a^2*b + b^2*c + c^2*a >= 3*a*b*c
+    for all real c and all a, b >= 0
+    given 2*c >= 0
+
+    Found neither a proof nor a counterexample. It may be true, or it may be false.
+    """)
+}
+
+test "a proof's squares are 0 at a large number where the sides are equal" with scenarios {
+  expect_answer("x^3+2*2027^3>=3*2027^2x --nonneg x", 0, """
+    Proved: x^3 + 2*2027^3 >= 3*2027^2*x
+    for all x >= 0
+
+    x^3 + 2*2027^3 - 3*2027^2*x
+      = 4054*(x - 2027)^2
+      + x*(x - 2027)^2
+    """)
+}
+
+test "typeset signs and decimals are repeated in plain notation" with scenarios {
+  expect_answer("'x10**2 + 0.5·x2 ≥ x10 − 0' --nonneg x2", 1, """
+    False: x10^2 + 1/2*x2 >= x10 - 0
+    for all real x10 and all x2 >= 0
+
+    At x2 = 0, x10 = 1/2
+      left side  = 1/4
+      right side = 1/2
+    """)
+}

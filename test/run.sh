@@ -47,6 +47,28 @@ x^2 + y^2 - 2*x*y
 The conditions hold at x = 1, y = 1
 END
 
+# The four spare bounds make the search long, so this proof is the detour's.
+expect_exit 0 "$PROGRAM" 'a+b+c+d >= 4' --nonneg all --given 'abcd=1' \
+  --given 'a<=2' --given 'b<=3' --given 'c<=4' --given 'd<=5'
+diff - out <<'END'
+Proved: a + b + c + d >= 4
+for all a, b, c, d >= 0
+given a*b*c*d = 1
+given a <= 2
+given b <= 3
+given c <= 4
+given d <= 5
+
+a + b + c + d - 4
+  = 2*a*d*(b*c - 1)^2/(a + b + c + d)
+  + 2*b*d*(a*c - 1)^2/(a + b + c + d)
+  + (c + d - 2)^2/(a + b + c + d)
+  + (a + b - 2)^2/(a + b + c + d)
+  + (-2*a*c - 2*b*c + 8)*(a*b*c*d - 1)/(a + b + c + d)
+
+The conditions hold at a = 1, b = 1, c = 1, d = 1
+END
+
 expect_exit 2 "$PROGRAM" --time 1s 'x/3^999999999 >= 0'
 expect_text err 'too large to work out'
 
