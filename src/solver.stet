@@ -1,7 +1,5 @@
 // Runs the searches, and gives an answer only once it has passed its check.
-import ./candidates { Round }
 import ./check
-import ./completion
 import ./descent
 import ./divisor { Divisor }
 import ./effort { Allowance, Effort, Stopped }
@@ -9,13 +7,10 @@ import ./expansion
 import ./expression { Expression, Point }
 import ./family { Family }
 import ./grid
-import ./guide
 import ./inequality { Inequality }
-import ./ladder
-import ./mix
 import ./problem { Problem }
+import ./recipes
 import ./spare
-import ./symmetry { Symmetry }
 
 // A search is long after this many steps. That takes over a second, and usually under four.
 const patience = 1.5e9
@@ -146,9 +141,9 @@ fn propose(problem: Problem) -> Verdict {
   if further.counterexample is some(point) { return :refuted(point) }
   zeros = family.sample(findings.zeros)
   found = if problem.has_conditions() {
-    proof_from_fewer(problem) else proof_from_conditions(problem, zeros + further.zeros)
+    proof_from_fewer(problem) else recipes.with_conditions(problem, zeros + further.zeros)
   } else {
-    find_proof(problem, zeros)
+    recipes.without_conditions(problem, zeros)
   }
 
   if found is some(mix) {
@@ -158,61 +153,15 @@ fn propose(problem: Problem) -> Verdict {
   }
 }
 
-// The sides may be equal beyond the grid, as at x = 2027. Squares that are 0 there have numbers too
-// large to guess or to round. A search with conditions has used such zeros already.
+// A search with conditions has used the far zeros already.
 fn propose_from_far_zeros(problem: Problem) -> Verdict {
-  symmetry = Symmetry.of(problem)
   findings = grid.search(problem)
-  near = representatives(symmetry, family.families(problem) else return :undecided)
-    .map(each => each.vanishing_at(problem, family.sample(findings.zeros)))
-  zeros = descent.search(problem).zeros
-  far = near.map(each => each.vanishing_at(problem, zeros))
-  if far == near { return :undecided }
-  found = simple_proof(problem, symmetry, far) else guide.find_proof(problem, symmetry, far)
-  :proved(found else return :undecided, none, findings.example)
-}
-
-// Tries simple squares first, since they make the proofs that are easiest to read.
-fn find_proof(problem: Problem, zeros: [Point]) -> Expression? {
-  symmetry = Symmetry.of(problem)
-  all_families = try family.families(problem)
-  completed = completion.squares(problem.target, all_families)
-  if completed.size == 1 and mix.find(problem, symmetry, completed) is some(found) { return found }
-
-  families = representatives(symmetry, all_families).map(each => each.vanishing_at(problem, zeros))
-  simple_proof(problem, symmetry, families)
-    else mix.find(problem, symmetry, completed)
-    else guide.find_proof(problem, symmetry, families)
+  found = recipes.with_far_zeros(problem, family.sample(findings.zeros)) else return :undecided
+  :proved(found, none, findings.example)
 }
 
 // The search reaches further with fewer conditions, so one that isn't needed mustn't get in its
 // way.
 fn proof_from_fewer(problem: Problem) -> Expression? {
   if propose(problem.relaxed()) is :proved(found, _, _) { found } else { none }
-}
-
-fn proof_from_conditions(problem: Problem, zeros: [Point]) -> Expression? {
-  symmetry = Symmetry.of(problem)
-  for degree in ladder.degrees(problem) {
-    rung = Problem { ..copy problem, max_degree: degree }
-    families = ladder.pruned(rung, symmetry, representatives(symmetry, try ladder.families(rung)))
-      .map(each => each.vanishing_at(rung, zeros))
-    found = simple_proof(rung, symmetry, families) else guide.find_proof(rung, symmetry, families)
-    if found is not none { return found }
-  }
-
-  none
-}
-
-fn representatives(symmetry: Symmetry, families: [Family]) -> List<Family> {
-  families.filter(each => symmetry.representative(each.multiplier) == each.multiplier)
-}
-
-fn simple_proof(problem: Problem, symmetry: Symmetry, families: [Family]) -> Expression? {
-  for round in Round.all {
-    squares = families.flat_map(each => candidates.simple(each, round))
-    if mix.find(problem, symmetry, squares) is some(found) { return found }
-  }
-
-  none
 }
