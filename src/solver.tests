@@ -217,15 +217,15 @@ test "a problem that's tight at n is proved, whatever n is" (n: Large) {
 
 test "a proof without the spare conditions comes with numbers that meet them all" {
   inequality = asked("a + b + c >= 3", "abc", "abc = 1; a >= 2; b <= 1/3")
-  :proved(mix, divisor, some(example)) =
-    propose_without_spares(inequality, Problem.of(inequality)) else panic("it's proved")
+  some(:proof(mix, divisor, some(example))) =
+    prove_without_spares(inequality, Problem.of(inequality)) else panic("it's proved")
   expect check.accepts_proof(inequality, mix, divisor)
   expect check.meets_conditions(inequality, example)
 }
 
 test "a detour that finds no proof is undecided, and never false" {
   inequality = asked("x <= 1", "", "x^2 = 2; x <= 5")
-  expect propose_without_spares(inequality, Problem.of(inequality)) is :undecided
+  expect prove_without_spares(inequality, Problem.of(inequality)) is none
 }
 
 test "a detour stops a long search only if it has found a proof" {
@@ -248,6 +248,6 @@ test "a search that takes under a second makes no detour" {
   )
 
   var detour = Detour { inequality, problem: Problem.of(inequality) }
-  verdict = with Effort = edit detour { all_tries(inequality, Problem.of(inequality)) }
-  expect verdict is :proved(_, none, _) and detour.verdict is none
+  found = with Effort = edit detour { tries.make_all(inequality, Problem.of(inequality)) }
+  expect found is some(:proof(_, none, _)) and not detour.is_made
 }
