@@ -1,8 +1,8 @@
 // The order of the searches. Nothing here is proved, so what they find is only a proposal.
 //
 // The tries are made in the order of the table below, until one proposes something. If that takes
-// long or finds nothing, there's a detour, which makes them all again without the conditions that
-// seem spare.
+// long or finds nothing, src/detour.stet makes them all again, without the conditions that seem
+// spare. Each try ends with one of the recipes in src/recipes.stet.
 import ./descent
 import ./divisor { Divisor }
 import ./expansion
