@@ -52,7 +52,7 @@ fn prove_without_spares(inequality: Inequality, problem: Problem) -> Proposal? {
   var tried: List<Problem> = [problem]
   for kind in spare.Kind.all {
     found = with Effort = Allowance { steps: patience } {
-      fewer = spare.dropped(problem, kind)
+      fewer = spare.dropped_selectively(problem, kind)
       if tried.has(fewer) { continue }
       tried.push(fewer)
       tries.make_all(inequality, fewer)

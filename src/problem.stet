@@ -59,15 +59,6 @@ pub fn Problem.term_count(self) -> Int {
 
 pub fn Problem.has_conditions(self) -> Bool { not (@bounds.is_empty() and @equations.is_empty()) }
 
-// Drops the bounds, or if there are none, the equations.
-pub fn Problem.relaxed(self) -> Problem {
-  if @bounds.is_empty() {
-    Problem { ..self, equations: [] }
-  } else {
-    Problem { ..self, bounds: [] }
-  }
-}
-
 // If so, the terms of a proof that have the target's degree are a proof by themselves.
 pub fn Problem.is_homogeneous(self) -> Bool {
   @target.is_homogeneous() and (@bounds + @equations).all(gap => gap.polynomial.is_homogeneous())

@@ -1,8 +1,22 @@
-// Guesses which of a problem's conditions are spare: no counterexample turns up without them. A
-// wrong guess only costs time, since a proof from fewer conditions holds under them all.
+// Drops conditions that a proof may not need. The search reaches further with fewer, and a proof
+// from fewer holds under them all, so a wrong guess only costs time.
+//
+// There are two ways, and neither can do the other's job. Dropping them *wholesale* costs nothing,
+// so every try with conditions begins with it, but it can't keep one bound and drop another.
+// Dropping them *selectively* can, but takes many searches for a counterexample, so it's left to
+// the detour.
 import ./descent
 import ./grid
 import ./problem { Gap, Problem }
+
+// Drops all of the bounds, or if there are none, all of the equations.
+pub fn dropped_wholesale(problem: Problem) -> Problem {
+  if problem.bounds.is_empty() {
+    Problem { ..problem, equations: [] }
+  } else {
+    Problem { ..problem, bounds: [] }
+  }
+}
 
 pub table Kind | has_equations: Bool {
   bounds       | false
@@ -11,8 +25,9 @@ pub table Kind | has_equations: Bool {
 
 data Condition { gap: Gap, is_equation: Bool }
 
-// Drops the spare conditions of this kind. Of two that would each do, it keeps the lower degree.
-pub fn dropped(problem: Problem, kind: Kind) -> Problem {
+// Drops the conditions of this kind that seem spare, since no counterexample turns up without them.
+// Of two that would each do, it keeps the lower degree.
+pub fn dropped_selectively(problem: Problem, kind: Kind) -> Problem {
   // A bound such as a >= 0 does the work of --nonneg, which a proof may need even if it's implied.
   var kept = Problem { ..copy problem, bounds: problem.bounds.filter(gap => is_sign(gap)) }
   var doubtful =

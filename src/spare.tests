@@ -4,7 +4,7 @@ import ./samples { asked }
 // The gaps that are kept, with the equations' first.
 fn kept(text: Str, nonnegative: Str, given: Str, kind: Kind) -> Text {
   inequality = asked(text, nonnegative, given)
-  fewer = dropped(Problem.of(inequality), kind)
+  fewer = dropped_selectively(Problem.of(inequality), kind)
   (fewer.equations + fewer.bounds)
     .map(gap => notation.write(gap.written, inequality.names))
     .join("; ")

@@ -12,6 +12,7 @@ import ./grid
 import ./inequality { Inequality }
 import ./problem { Problem }
 import ./recipes
+import ./spare
 
 // An answer that hasn't been checked. Only `solver.decide` turns one into a verdict.
 pub type Proposal =
@@ -73,7 +74,7 @@ fn refute_or_prove(problem: Problem) -> Proposal? {
 
 // A proof from fewer conditions holds under them all, but a counterexample may not meet them.
 fn mix_from_fewer_conditions(problem: Problem) -> Expression? {
-  some(:proof(mix, _, _)) = refute_or_prove(problem.relaxed()) else return none
+  some(:proof(mix, _, _)) = refute_or_prove(spare.dropped_wholesale(problem)) else return none
   mix
 }
 
