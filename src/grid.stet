@@ -46,7 +46,7 @@ pub fn search(problem: Problem, may_solve: Bool = true) -> Findings {
 
   budget = min(max_points, max_terms_estimated / (problem.term_count() + 1))
   var sweeps = List<Sweep>()
-  if may_solve and not problem.equations.is_empty() {
+  if may_solve and not problem.equations().is_empty() {
     choices = List.filled_by(max_height, at => free_choices_up_to(at + 1, problem, survey.surface))
     sweeps.push(Sweep { choices, budget: budget / cost_of_solving, solves: true })
   }

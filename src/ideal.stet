@@ -14,9 +14,9 @@ pub data Multiple { total: Polynomial, factors: List<Polynomial> = [] }
 // Returns each equation's gap times each monomial, up to this degree in all.
 pub fn multiples(problem: Problem, degree: Int) -> List<Multiple> {
   var found = List<Multiple>()
-  for at, equation in problem.equations {
+  for at, equation in problem.equations() {
     for each in problem.monomials(degree - equation.polynomial.degree()) {
-      var factors = List.filled(problem.equations.size, Polynomial.of([]))
+      var factors = List.filled(problem.equations().size, Polynomial.of([]))
       factors[at] = Polynomial.single(fraction.one(), each)
       found.push(Multiple { total: factors[at].mul(equation.polynomial), factors })
     }

@@ -9,7 +9,7 @@ test "a division adds up, and its remainder has no monomial that's replaced" (sh
   division = ideal.divide(dividend)
   var total = division.remainder
   for at, factor in division.factors {
-    total = total.add(factor.mul(problem.equations[at].polynomial))
+    total = total.add(factor.mul(problem.equations()[at].polynomial))
   }
 
   expect division.scale.sign() > 0 and total == dividend.scaled(division.scale)

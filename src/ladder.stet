@@ -20,7 +20,7 @@ const max_multipliers = 2000
 // The limits on the terms' degree that are worth trying, lowest first.
 pub fn degrees(problem: Problem) -> List<Int> {
   lowest = problem.target.degree()
-  highest = (problem.bounds + problem.equations).map(gap => gap.polynomial.degree()).max() else 0
+  highest = problem.gaps.map(gap => gap.polynomial.degree()).max() else 0
   top = if problem.is_homogeneous() { lowest } else { max(lowest, highest) + extra_degrees }
   var found = List<Int>()
   for degree in lowest..=top {
@@ -70,7 +70,7 @@ fn basis(problem: Problem, degree: Int) -> List<Polynomial> {
 // first.
 fn multipliers(problem: Problem, degree: Int) -> List<(Monomial, Int)>? {
   var found: List<(Monomial, Int)> = [(Monomial.one(), 0)]
-  for factor in 0..problem.variable_count() + problem.bounds.size {
+  for factor in 0..problem.variable_count() + problem.bounds().size {
     if problem.is_nonnegative.get(factor) == false { continue }
     added = problem.multiplied_out(Monomial.variable(factor)).degree()
     found += found

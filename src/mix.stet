@@ -45,13 +45,13 @@ pub fn find(problem: Problem, symmetry: Symmetry, squares: [Square]) -> Expressi
 // Returns the multiples of the equations' gaps that make up the rest of the difference.
 fn multiples_left(problem: Problem, terms: [Expression]) -> List<Expression> {
   var multiples = List<Expression>()
-  if problem.equations.is_empty() { return multiples }
+  if problem.equations().is_empty() { return multiples }
   difference = expansion.to_expression(problem.target, problem.divisor)
   rest = expansion.multiply_out(:sum(difference, :negated(expression.sum_of(terms))))
   division = Ideal.of(ideal.multiples(problem, problem.max_degree)).divide(rest.polynomial)
   for at, factor in division.factors {
     if factor.is_zero() { continue }
-    gap = problem.equations[at]
+    gap = problem.equations()[at]
     divisor = rest.divisor.mul(division.scale).mul(gap.scale.denominator)
     multiples.push(
       :product(expansion.to_expression(factor.scaled(gap.scale.numerator), divisor), gap.written)

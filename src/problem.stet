@@ -7,8 +7,9 @@ import ./inequality { Condition, Inequality }
 import ./monomial { Monomial }
 import ./polynomial { Polynomial }
 
-// A condition's gap. The polynomial has no common factor, and is `written` times a positive scale.
-pub data Gap { polynomial: Polynomial, written: Expression, scale: Fraction }
+// A condition, as the searches keep it. An equation's gap is 0, and a *bound*'s is at least 0. The
+// polynomial has no common factor, and is `written` times a positive scale.
+pub data Gap { is_equation: Bool, polynomial: Polynomial, written: Expression, scale: Fraction }
 
 // Returns none if the gap is 0 everywhere, so that the condition says nothing.
 fn Gap.of(condition: Condition) -> Gap? {
@@ -21,47 +22,65 @@ fn Gap.of(condition: Condition) -> Gap? {
     denominator: highest.coefficient.abs(),
   }
 
-  Gap { polynomial, written, scale: scale.reduced() }
+  Gap { is_equation: condition.comparison == :equal, polynomial, written, scale: scale.reduced() }
 }
+
+fn Gap.is_like(self, other: Gap) -> Bool {
+  @is_equation == other.is_equation and @polynomial == other.polynomial
+}
+
+type EquationsFirst = List<Gap>
+  where every at in 1..it.size { it[at - 1].is_equation or not it[at].is_equation }
 
 // Is `target` at least 0? It's the inequality's difference times `divisor`, which is positive.
 pub data Problem {
   target: Polynomial,
   divisor: Integer,
   is_nonnegative: List<Bool>,  // for each variable
-  bounds: List<Gap> = [],      // these are at least 0, and no two are alike
-  equations: List<Gap> = [],   // these are 0
+  gaps: EquationsFirst = [],   // no two are alike
   max_degree: Int = 0,         // of the terms of a proof that uses the conditions
 }
 
 pub fn Problem.of(inequality: Inequality) -> Problem {
   expanded = expansion.multiply_out(inequality.difference())
-  var problem = Problem {
+  problem = Problem {
     target: expanded.polynomial,
     divisor: expanded.divisor,
     is_nonnegative: List.filled_by(inequality.names.size, at => inequality.nonnegative.has(at)),
   }
 
+  var gaps = List<Gap>()
   for condition in inequality.given {
     gap = Gap.of(condition) else continue
-    edit gaps = if condition.comparison == :equal { problem.equations } else { problem.bounds }
-    if not gaps.any(other => other.polynomial == gap.polynomial) { gaps.push(gap) }
+    if not gaps.any(other => other.is_like(gap)) { gaps.push(gap) }
   }
 
-  problem
+  problem.with_gaps(gaps)
 }
+
+// The same question under other conditions. Those of each kind keep their order.
+pub fn Problem.with_gaps(self, take gaps: List<Gap>) -> Problem {
+  gaps.sort_by(gap => not gap.is_equation)
+  Problem { ..self, gaps }
+}
+
+pub fn Problem.equations(self) -> [Gap] { @gaps[..@equation_count()] }
+
+pub fn Problem.bounds(self) -> [Gap] { @gaps[@equation_count()..] }
+
+fn Problem.equation_count(self) -> Size { @gaps.partition_point(gap => gap.is_equation) }
 
 pub fn Problem.variable_count(self) -> Size { @is_nonnegative.size }
 
 pub fn Problem.term_count(self) -> Int {
-  @target.terms.size + (@bounds + @equations).sum(gap => gap.polynomial.terms.size)
+  @target.terms.size + @gaps.sum(gap => gap.polynomial.terms.size)
 }
 
-pub fn Problem.has_conditions(self) -> Bool { not (@bounds.is_empty() and @equations.is_empty()) }
+pub fn Problem.has_conditions(self) -> Bool { not @gaps.is_empty() }
 
 // If so, the terms of a proof that have the target's degree are a proof by themselves.
 pub fn Problem.is_homogeneous(self) -> Bool {
-  @target.is_homogeneous() and (@bounds + @equations).all(gap => gap.polynomial.is_homogeneous())
+  @target.is_homogeneous() and @gaps.all(gap => gap.polynomial.is_homogeneous())
 }
 
 // The monomials that may be in a factor of this degree, in rising order.
@@ -73,7 +92,7 @@ pub fn Problem.monomials(self, degree: Int) -> List<Monomial> {
 // a monomial, in which the bounds are numbered on from the variables. This returns the two parts.
 pub fn Problem.split(self, multiplier: Monomial) -> (Monomial, List<Gap>) {
   var bounds = List<Gap>()
-  for at, bound in @bounds {
+  for at, bound in @bounds() {
     if multiplier.exponent(@variable_count() + at) > 0 { bounds.push(bound) }
   }
 

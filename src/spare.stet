@@ -11,39 +11,29 @@ import ./problem { Gap, Problem }
 
 // Drops all of the bounds, or if there are none, all of the equations.
 pub fn dropped_wholesale(problem: Problem) -> Problem {
-  if problem.bounds.is_empty() {
-    Problem { ..problem, equations: [] }
-  } else {
-    Problem { ..problem, bounds: [] }
-  }
+  problem.with_gaps(if problem.bounds().is_empty() { [] } else { copy problem.equations() })
 }
 
+// Which conditions may be dropped selectively.
 pub table Kind | has_equations: Bool {
   bounds       | false
   conditions   | true
 }
 
-data Condition { gap: Gap, is_equation: Bool }
+// A bound such as a >= 0 does the work of --nonneg, which a proof may need even if it's implied.
+fn Kind.doubts(self, gap: Gap) -> Bool {
+  if gap.is_equation { @has_equations } else { not is_sign(gap) }
+}
 
 // Drops the conditions of this kind that seem spare, since no counterexample turns up without them.
 // Of two that would each do, it keeps the lower degree.
 pub fn dropped_selectively(problem: Problem, kind: Kind) -> Problem {
-  // A bound such as a >= 0 does the work of --nonneg, which a proof may need even if it's implied.
-  var kept = Problem { ..copy problem, bounds: problem.bounds.filter(gap => is_sign(gap)) }
-  var doubtful =
-    problem.bounds.filter(gap => not is_sign(gap)).map(gap => Condition { gap, is_equation: false })
-  if kind.has_equations {
-    doubtful = kept.equations.map(gap => Condition { gap, is_equation: true }) + doubtful
-    kept.equations.clear()
-  }
+  wanted = needed(
+    problem.with_gaps(problem.gaps.filter(gap => not kind.doubts(gap))),
+    problem.gaps.filter(gap => kind.doubts(gap)).sorted_by(gap => gap.polynomial.degree()),
+  )
 
-  extra = needed(kept, doubtful.sorted_by(each => each.gap.polynomial.degree()))
-  wanted = and_given(kept, extra)
-  Problem {
-    ..problem,
-    bounds: problem.bounds.filter(gap => wanted.bounds.has(gap)),
-    equations: problem.equations.filter(gap => wanted.equations.has(gap)),
-  }
+  problem.with_gaps(problem.gaps.filter(gap => not kind.doubts(gap) or wanted.has(gap)))
 }
 
 fn is_sign(bound: Gap) -> Bool {
@@ -52,7 +42,7 @@ fn is_sign(bound: Gap) -> Bool {
 
 // Returns those of the doubtful conditions that have to be added to the problem's, as early in the
 // list as they can be. Halving it makes that quick when most are spare.
-fn needed(problem: Problem, doubtful: [Condition]) -> List<Condition> {
+fn needed(problem: Problem, doubtful: [Gap]) -> List<Gap> {
   if doubtful.is_empty() or seems_true(problem) { return [] }
   if doubtful.size == 1 { return copy doubtful }
   (early, late) = (doubtful[..doubtful.size / 2], doubtful[doubtful.size / 2..])
@@ -64,11 +54,4 @@ fn seems_true(problem: Problem) -> Bool {
   grid.search(problem).counterexample is none and descent.search(problem).counterexample is none
 }
 
-fn and_given(problem: Problem, conditions: [Condition]) -> Problem {
-  Problem {
-    ..problem,
-    bounds: problem.bounds + conditions.filter(each => not each.is_equation).map(each => each.gap),
-    equations: problem.equations
-      + conditions.filter(each => each.is_equation).map(each => each.gap),
-  }
-}
+fn and_given(problem: Problem, more: [Gap]) -> Problem { problem.with_gaps(problem.gaps + more) }

@@ -5,9 +5,7 @@ import ./samples { asked }
 fn kept(text: Str, nonnegative: Str, given: Str, kind: Kind) -> Text {
   inequality = asked(text, nonnegative, given)
   fewer = dropped_selectively(Problem.of(inequality), kind)
-  (fewer.equations + fewer.bounds)
-    .map(gap => notation.write(gap.written, inequality.names))
-    .join("; ")
+  fewer.gaps.map(gap => notation.write(gap.written, inequality.names)).join("; ")
 }
 
 test kept {

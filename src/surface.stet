@@ -32,7 +32,7 @@ pub type Surface { steps: List<Step> }
 pub fn Surface.trivial() -> Surface { Surface { steps: [] } }
 
 pub fn Surface.of(problem: Problem) -> Surface {
-  var equations = problem.equations.map(gap => gap.polynomial), linear = List<Step>()
+  var equations = problem.equations().map(gap => gap.polynomial), linear = List<Step>()
   while simplest_linear(equations, problem.variable_count()) is some(step) {
     equations = equations.map(each => eliminated(each, step)).filter(each => not each.is_zero())
     linear.push(step)

@@ -32,9 +32,9 @@ fn Renaming.of_polynomial(self, polynomial: Polynomial) -> Polynomial {
 
 // Returns none unless it takes the bounds to each other.
 fn Renaming.with_bounds(self, problem: Problem) -> Renaming? {
-  images = problem.bounds.map(bound => @of_polynomial(bound.polynomial))
+  images = problem.bounds().map(bound => @of_polynomial(bound.polynomial))
   var sources = copy @sources
-  for bound in problem.bounds {
+  for bound in problem.bounds() {
     sources.push(problem.variable_count() + try images.find(bound.polynomial))
   }
 
@@ -46,9 +46,9 @@ fn Renaming.preserves(self, problem: Problem) -> Bool {
     and problem.target.terms.all(term => {
       problem.target.coefficient(@of_monomial(term.monomial)) == term.coefficient
     })
-    and problem.equations.all(equation => {
+    and problem.equations().all(equation => {
       image = @of_polynomial(equation.polynomial).primitive()
-      problem.equations.any(other => other.polynomial.primitive() == image)
+      problem.equations().any(other => other.polynomial.primitive() == image)
     })
 }
 
