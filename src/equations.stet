@@ -4,10 +4,10 @@
 import big { Integer }
 import ./effort { Effort }
 import ./fraction
+import ./goal { Goal }
 import ./ideal { Ideal, Multiple }
 import ./monomial { Monomial }
 import ./polynomial { Polynomial, Term }
-import ./problem { Problem }
 import ./simplex { Column, Entry }
 import ./symmetry { Symmetry }
 
@@ -20,9 +20,10 @@ pub type Equations {
   pub readonly count: Size = 0,
 }
 
-pub fn Equations.new(problem: Problem, symmetry: Symmetry) -> Equations {
+pub fn Equations.new(goal: Goal) -> Equations {
+  symmetry = goal.symmetry
   var representatives = Map<Monomial, Monomial>()
-  zeros = Ideal.of(ideal.multiples(problem, problem.max_degree).map(multiple => {
+  zeros = Ideal.of(goal.multiples.map(multiple => {
     for term in multiple.total.terms {
       if representatives.has(term.monomial) { continue }
       chosen = symmetry.representative(term.monomial)

@@ -10,31 +10,24 @@ import ./equations { Equations }
 import ./expression { Expression, Point }
 import ./family { Family }
 import ./fraction { Fraction }
+import ./goal { Goal }
 import ./matrix { Layer, Matrix }
 import ./mix
 import ./polynomial { Polynomial, Term }
-import ./problem { Problem }
 import ./rounding
 import ./semidefinite { Block, Cell, Solution }
 import ./simplex
-import ./symmetry { Symmetry }
 
 // Coarse rounding is tried first, since it makes shorter proofs.
 const denominators: List<Int> = [1, 2, 3, 4, 6, 12, 30, 100, 1000, 100_000, 1_000_000_000]
 const max_solutions = 12
 
-pub fn find_proof(
-  problem: Problem,
-  symmetry: Symmetry,
-  take families: List<Family>,
-) -> Expression? {
+pub fn find_proof(goal: Goal, take families: List<Family>) -> Expression? {
   var waiting: List<List<Family>> = [families]
   for _ in 0..max_solutions {
     current = (try waiting.pop()).filter(family => not family.basis.is_empty())
-    solution = gram_matrices(problem, symmetry, current) else continue
-    if solution.is_definite and mix_rounded(problem, symmetry, current, solution) is some(found) {
-      return found
-    }
+    solution = gram_matrices(goal, current) else continue
+    if solution.is_definite and mix_rounded(goal, current, solution) is some(found) { return found }
 
     waiting.append(narrowings(current, solution).reversed())
   }
@@ -42,12 +35,12 @@ pub fn find_proof(
   none
 }
 
-fn gram_matrices(problem: Problem, symmetry: Symmetry, families: [Family]) -> Solution? {
-  var equations = Equations(problem, symmetry), blocks = List<Block>()
-  wanted = equations.column(problem.target)
+fn gram_matrices(goal: Goal, families: [Family]) -> Solution? {
+  var equations = Equations(goal), blocks = List<Block>()
+  wanted = equations.column(goal.problem.target)
   for family in families {
     var cells = List<Cell>()
-    multiplier = problem.multiplied_out(family.multiplier)
+    multiplier = goal.problem.multiplied_out(family.multiplier)
     for i, first in family.basis {
       multiple = multiplier.mul(first)
       for j, second in family.basis[..=i] {
@@ -67,12 +60,7 @@ fn gram_matrices(problem: Problem, symmetry: Symmetry, families: [Family]) -> So
 
 // The rounded layers account for most of each matrix. What's left is close to a multiple of the
 // identity, so pairs from the basis can make it up.
-fn mix_rounded(
-  problem: Problem,
-  symmetry: Symmetry,
-  families: [Family],
-  solution: Solution,
-) -> Expression? {
+fn mix_rounded(goal: Goal, families: [Family], solution: Solution) -> Expression? {
   layers = solution.matrices.map(gram => matrix.layers(matrix.shifted(gram, -margin(gram))))
   var squares = families.flat_map(family => candidates.simple(family, :pairs))
   for denominator in denominators {
@@ -84,7 +72,7 @@ fn mix_rounded(
       squares.append(candidates.squares_in(family, bases))
     }
 
-    if mix.find(problem, symmetry, squares) is some(found) { return found }
+    if mix.find(goal, squares) is some(found) { return found }
   }
 
   none

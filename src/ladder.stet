@@ -5,6 +5,7 @@
 import ./equations { Equations }
 import ./family { Family }
 import ./fraction
+import ./goal { Goal }
 import ./ideal { Ideal }
 import ./monomial { Monomial }
 import ./polynomial { Polynomial }
@@ -43,11 +44,11 @@ fn monomial_count(problem: Problem, degree: Int) -> F64 {
   count
 }
 
-// Returns the terms of up to the problem's degree, or none if there are too many to search.
-pub fn families(problem: Problem) -> List<Family>? {
+// Returns the terms of up to this degree, or none if there are too many to search.
+pub fn families(problem: Problem, degree: Int) -> List<Family>? {
   var found = List<Family>(), bases = Map<Int, List<Polynomial>>()
-  for (multiplier, used) in try multipliers(problem, problem.max_degree) {
-    left = problem.max_degree - used
+  for (multiplier, used) in try multipliers(problem, degree) {
+    left = degree - used
     if left % 2 == 1 and problem.is_homogeneous() { continue }
     found.push(Family {
       multiplier,
@@ -85,11 +86,11 @@ fn multipliers(problem: Problem, degree: Int) -> List<(Monomial, Int)>? {
 // Drops the members that can't be in a proof, as a^2 can't if nothing could cancel its square.
 // That's so when the target has nothing in some equation, and only squares of members add to it,
 // all with one sign. Dropping some can expose others.
-pub fn pruned(problem: Problem, symmetry: Symmetry, take families: List<Family>) -> List<Family> {
-  var equations = Equations(problem, symmetry), products = List<Product>()
-  wanted = equations.column(problem.target)
+pub fn pruned(goal: Goal, take families: List<Family>) -> List<Family> {
+  var equations = Equations(goal), products = List<Product>()
+  wanted = equations.column(goal.problem.target)
   for at, family in families {
-    multiplier = problem.multiplied_out(family.multiplier)
+    multiplier = goal.problem.multiplied_out(family.multiplier)
     for i, first in family.basis {
       for j, second in family.basis[..=i] {
         column = equations.column(multiplier.mul(first.mul(second)))

@@ -2,13 +2,15 @@ import ./expansion
 import ./notation
 import ./samples { asked }
 import ./expression
+import ./symmetry { Symmetry }
 
 // The pruned families of a degree. Their multipliers call the first bound g.
 fn listed(text: Str, given: Str, degree: Int) -> Text {
-  problem = Problem { ..Problem.of(asked(text, "abc", given)), max_degree: degree }
+  problem = Problem.of(asked(text, "abc", given))
   names = asked(text).names + ["g"]
-  all = families(problem) else return "too many"
-  pruned(problem, Symmetry.trivial(), all)
+  all = families(problem, degree) else return "too many"
+  (symmetry, multiples) = (Symmetry.trivial(), ideal.multiples(problem, degree))
+  pruned(Goal { problem, symmetry, multiples }, all)
     .filter(family => not family.basis.is_empty())
     .map(family => {
       multiplier =

@@ -5,6 +5,7 @@ import ./equations { Equations }
 import ./expansion
 import ./expression { Expression }
 import ./fraction { Fraction }
+import ./goal { Goal }
 import ./ideal { Ideal }
 import ./monomial { Monomial }
 import ./polynomial { Polynomial }
@@ -22,33 +23,35 @@ data Group { column: Size, weight: Fraction, images: List<Square> }
 
 // Returns a positive mix of some of the squares and their images that equals the difference, if
 // there's one. It ends with any multiples of the equations' gaps that it needs.
-pub fn find(problem: Problem, symmetry: Symmetry, squares: [Square]) -> Expression? {
-  var system = System(problem, symmetry, squares)
+pub fn find(goal: Goal, squares: [Square]) -> Expression? {
+  var system = System(goal, squares)
   var groups = try system.solve()
   if system.wanted.size <= max_equations_retried { groups = system.shortened(groups) }
 
   // A symmetric mix is easier to follow, unless it's much longer than it has to be.
   used = groups.flat_map(group => group.images)
   if used.size <= max_terms_thinned {
-    thinned =
-      System(problem, Symmetry.trivial(), used).solve() else panic("the symmetric mix solves it")
+    trivial = Symmetry.trivial()
+    thinned = System(Goal { ..goal, symmetry: trivial }, used).solve()
+      else panic("the symmetric mix solves it")
     if length(thinned) * 2 < length(groups) { groups = thinned }
   }
 
   terms = groups.flat_map(group => {
-    in_dictionary_order(group.images).map(image => written(problem, group.weight, image))
+    in_dictionary_order(group.images).map(image => written(goal.problem, group.weight, image))
   })
 
-  expression.sum_of(terms + multiples_left(problem, terms))
+  expression.sum_of(terms + multiples_left(goal, terms))
 }
 
 // Returns the multiples of the equations' gaps that make up the rest of the difference.
-fn multiples_left(problem: Problem, terms: [Expression]) -> List<Expression> {
+fn multiples_left(goal: Goal, terms: [Expression]) -> List<Expression> {
+  problem = goal.problem
   var multiples = List<Expression>()
   if problem.equations().is_empty() { return multiples }
   difference = expansion.to_expression(problem.target, problem.divisor)
   rest = expansion.multiply_out(:sum(difference, :negated(expression.sum_of(terms))))
-  division = Ideal.of(ideal.multiples(problem, problem.max_degree)).divide(rest.polynomial)
+  division = Ideal.of(goal.multiples).divide(rest.polynomial)
   for at, factor in division.factors {
     if factor.is_zero() { continue }
     gap = problem.equations()[at]
@@ -70,8 +73,9 @@ type System {
   wanted: List<Integer>,
 }
 
-fn System.new(problem: Problem, symmetry: Symmetry, squares: [Square]) -> System {
-  var equations = Equations(problem, symmetry), choices = Map<Column, Square>()
+fn System.new(goal: Goal, squares: [Square]) -> System {
+  problem = goal.problem
+  var equations = Equations(goal), choices = Map<Column, Square>()
   wanted = equations.column(problem.target)
   var multipliers = Map<Monomial, Polynomial>()
   for square in squares.sorted_by(square => complexity(square)) {
@@ -86,7 +90,7 @@ fn System.new(problem: Problem, symmetry: Symmetry, squares: [Square]) -> System
   }
 
   System {
-    symmetry,
+    symmetry: goal.symmetry,
     divisor: problem.divisor,
     squares: choices.values(),
     columns: choices.keys(),

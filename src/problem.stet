@@ -38,7 +38,6 @@ pub data Problem {
   divisor: Integer,
   is_nonnegative: List<Bool>,  // for each variable
   gaps: EquationsFirst = [],   // no two are alike
-  max_degree: Int = 0,         // of the terms of a proof that uses the conditions
 }
 
 pub fn Problem.of(inequality: Inequality) -> Problem {

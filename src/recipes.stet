@@ -6,7 +6,9 @@ import ./completion
 import ./descent
 import ./expression { Expression, Point }
 import ./family { Family }
+import ./goal { Goal }
 import ./guide
+import ./ideal
 import ./ladder
 import ./mix
 import ./problem { Problem }
@@ -15,10 +17,11 @@ import ./symmetry { Symmetry }
 // With no conditions, the target's own terms tell which squares could be in a proof.
 pub fn without_conditions(problem: Problem, zeros: [Point]) -> Expression? {
   symmetry = Symmetry.of(problem)
+  goal = Goal { problem, symmetry }
   families = try family.families(problem)
   completed = completion.squares(problem.target, families)
-  if completed.size == 1 and mix.find(problem, symmetry, completed) is some(found) { return found }
-  Pool.of(problem, symmetry, families).vanishing_at(zeros).find_mix(completed)
+  if completed.size == 1 and mix.find(goal, completed) is some(found) { return found }
+  Pool.of(goal, families).vanishing_at(zeros).find_mix(completed)
 }
 
 // The sides may be equal beyond the grid, as at x = 2027. Squares that are 0 there have numbers too
@@ -26,7 +29,8 @@ pub fn without_conditions(problem: Problem, zeros: [Point]) -> Expression? {
 // failed on, so it gives up unless the walk downhill finds zeros that narrow the pool.
 pub fn with_far_zeros(problem: Problem, grid_zeros: [Point]) -> Expression? {
   symmetry = Symmetry.of(problem)
-  near = Pool.of(problem, symmetry, try family.families(problem)).vanishing_at(grid_zeros)
+  goal = Goal { problem, symmetry }
+  near = Pool.of(goal, try family.families(problem)).vanishing_at(grid_zeros)
   far = near.vanishing_at(descent.search(problem).zeros)
   if far.families == near.families { none } else { far.find_mix() }
 }
@@ -35,9 +39,10 @@ pub fn with_far_zeros(problem: Problem, grid_zeros: [Point]) -> Expression? {
 pub fn with_conditions(problem: Problem, zeros: [Point]) -> Expression? {
   symmetry = Symmetry.of(problem)
   for degree in ladder.degrees(problem) {
-    rung = Problem { ..copy problem, max_degree: degree }
-    found =
-      Pool.of(rung, symmetry, try ladder.families(rung)).pruned().vanishing_at(zeros).find_mix()
+    families = try ladder.families(problem, degree)
+    multiples = ideal.multiples(problem, degree)
+    goal = Goal { problem, symmetry, multiples }
+    found = Pool.of(goal, families).pruned().vanishing_at(zeros).find_mix()
     if found is not none { return found }
   }
 
@@ -45,27 +50,20 @@ pub fn with_conditions(problem: Problem, zeros: [Point]) -> Expression? {
 }
 
 // The families that a mix may take its squares from.
-type Pool { problem: read Problem, symmetry: read Symmetry, families: List<Family> }
+type Pool { goal: Goal, families: List<Family> }
 
 // A square comes with all of its images, so one family can stand for those that are its images.
-fn Pool.of(problem: Problem, symmetry: Symmetry, families: [Family]) -> Pool {
-  Pool {
-    problem,
-    symmetry,
-    families: families.filter(each => symmetry.representative(each.multiplier) == each.multiplier),
-  }
+fn Pool.of(goal: Goal, families: [Family]) -> Pool {
+  chosen = families.filter(each => goal.symmetry.representative(each.multiplier) == each.multiplier)
+  Pool { goal, families: chosen }
 }
 
 fn Pool.pruned(take self) -> Pool {
-  Pool { ..self, families: ladder.pruned(@problem, @symmetry, @families) }
+  Pool { goal: @goal, families: ladder.pruned(@goal, @families) }
 }
 
 fn Pool.vanishing_at(self, zeros: [Point]) -> Pool {
-  Pool {
-    problem: @problem,
-    symmetry: @symmetry,
-    families: @families.map(each => each.vanishing_at(@problem, zeros)),
-  }
+  Pool { goal: @goal, families: @families.map(each => each.vanishing_at(@goal.problem, zeros)) }
 }
 
 // Tries simple squares first, since they make the proofs that are easiest to read. Next come any
@@ -73,12 +71,10 @@ fn Pool.vanishing_at(self, zeros: [Point]) -> Pool {
 fn Pool.find_mix(self, completed: [Square]? = none) -> Expression? {
   for round in Round.all {
     simple = @families.flat_map(each => candidates.simple(each, round))
-    if mix.find(@problem, @symmetry, simple) is some(found) { return found }
+    if mix.find(@goal, simple) is some(found) { return found }
   }
 
-  if completed is some(squares) and mix.find(@problem, @symmetry, squares) is some(found) {
-    return found
-  }
+  if completed is some(squares) and mix.find(@goal, squares) is some(found) { return found }
 
-  guide.find_proof(@problem, @symmetry, @families)
+  guide.find_proof(@goal, @families)
 }
