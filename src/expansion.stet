@@ -65,7 +65,7 @@ pub fn expands_to_zero(expression: Expression) -> Bool {
 }
 
 // An expression as a polynomial in its own variables, over a positive number.
-pub data Expanded { polynomial: Polynomial, divisor: Integer }
+pub data Expanded { polynomial: Polynomial, denominator: Integer }
 
 pub fn multiply_out(expression: Expression) -> Expanded {
   quotient = expand(expression)
@@ -79,7 +79,7 @@ pub fn multiply_out(expression: Expression) -> Expanded {
 
   Expanded {
     polynomial: Polynomial.of(terms),
-    divisor: fraction.divide_exactly(bottom.coefficient, common),
+    denominator: fraction.divide_exactly(bottom.coefficient, common),
   }
 }
 
@@ -87,10 +87,10 @@ fn without_denominator(monomial: Monomial) -> Monomial {
   if monomial.exponents.is_empty() { monomial } else { Monomial.of(monomial.exponents[1..]) }
 }
 
-// Writes a polynomial over a positive divisor as a sum, with its highest term first.
-pub fn to_expression(polynomial: Polynomial, divisor: Integer = fraction.one()) -> Expression {
+// Writes a polynomial over a positive denominator as a sum, with its highest term first.
+pub fn to_expression(polynomial: Polynomial, denominator: Integer = fraction.one()) -> Expression {
   expression.sum_of(polynomial.terms.reversed().map(term => {
-    var size = Fraction { numerator: term.coefficient.abs(), denominator: divisor }
+    var size = Fraction { numerator: term.coefficient.abs(), denominator }
     if not size.is_whole() { size = size.reduced() }
     var factors = powers_in(term.monomial)
     if size != Fraction(1) { factors.insert(0, :number(size)) }

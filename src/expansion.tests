@@ -5,7 +5,7 @@ import ./samples { Place, Shape }
 fn multiplied_out(side: Str) -> Text {
   inequality = parser.parse("{side} >= 0")
   expanded = multiply_out(inequality.left)
-  "{notation.write(to_expression(expanded.polynomial), inequality.names)} over {expanded.divisor}"
+  "{notation.write(to_expression(expanded.polynomial), inequality.names)} over {expanded.denominator}"
 }
 
 test multiplied_out {
@@ -17,7 +17,7 @@ test multiplied_out {
 
 test "multiplying out keeps the value" (shape: Shape, place: Place) {
   expanded = multiply_out(shape.expression())
-  scaled = shape.expression().evaluate(place.point()).mul(Fraction.whole(expanded.divisor))
+  scaled = shape.expression().evaluate(place.point()).mul(Fraction.whole(expanded.denominator))
   expect to_expression(expanded.polynomial).evaluate(place.point()).compare(scaled) == 0
 }
 

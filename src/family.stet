@@ -20,7 +20,7 @@ pub data Family { multiplier: Monomial, basis: List<Polynomial> }
 pub fn families(problem: Problem) -> List<Family>? {
   present = Set.of(problem.target.terms.map(term => term.monomial))
   var squares = List<Monomial>(), exponents = List<Exponent>()
-  if not Bounds.of(problem).list(edit exponents, edit squares) { return none }
+  if not Extent.of(problem).list(edit exponents, edit squares) { return none }
   var bases = Map<Monomial, List<Polynomial>>()
   for square in without_outliers(squares, present) {
     (multiplier, root) = square.split_square()
@@ -37,11 +37,11 @@ fn Range.of(numbers: [Int]) -> Range {
 }
 
 // The exponents and the degrees that the target's terms have.
-data Bounds { exponents: List<Range>, degree: Range, is_nonnegative: List<Bool> }
+data Extent { exponents: List<Range>, degree: Range, is_nonnegative: List<Bool> }
 
-fn Bounds.of(problem: Problem) -> Bounds {
+fn Extent.of(problem: Problem) -> Extent {
   terms = problem.target.terms
-  Bounds {
+  Extent {
     exponents: List.filled_by(problem.variable_count(), variable => {
       Range.of(terms.map(term => Int(term.monomial.exponent(variable))))
     }),
@@ -50,9 +50,9 @@ fn Bounds.of(problem: Problem) -> Bounds {
   }
 }
 
-// Adds each monomial within the bounds that begins with these exponents and can't be negative, in
+// Adds each monomial within the extent that begins with these exponents and can't be negative, in
 // rising order. Returns false if there are too many.
-fn Bounds.list(self, edit exponents: List<Exponent>, edit found: List<Monomial>) -> Bool {
+fn Extent.list(self, edit exponents: List<Exponent>, edit found: List<Monomial>) -> Bool {
   variable = exponents.size
   if variable == @exponents.size {
     found.push(Monomial.of(exponents))

@@ -4,9 +4,9 @@ import io
 import scan
 import system
 import tasks
-import ./conditions
 import ./inequality { Inequality }
 import ./monomial { DegreeTooLarge }
+import ./nonneg
 import ./parser
 import ./report { Report }
 import ./statement
@@ -39,9 +39,9 @@ type Exhausted = time | memory
 
 // The inequality is the one that was parsed, with the conditions after --given. Its nonnegative
 // variables are just those after --nonneg.
-spec fn is_asked(inequality: Inequality, parsed: Inequality, nonneg: [Text]) -> Bool {
+spec fn is_asked(inequality: Inequality, parsed: Inequality, nonneg_lists: [Text]) -> Bool {
   inequality == Inequality { ..parsed, nonnegative: inequality.nonnegative }
-    and conditions.are_stated(inequality.nonnegative, nonneg, parsed.names)
+    and nonneg.are_stated(inequality.nonnegative, nonneg_lists, parsed.names)
 }
 
 fn read_inequality(options: Options) -> Inequality {
@@ -54,7 +54,7 @@ fn read_inequality(options: Options) -> Inequality {
     fail Refusal { message: "{source}{position(e.error)}: {e.error.message}" }
   }
 
-  inequality.nonnegative = conditions.read(options.nonneg, inequality.names) catch e {
+  inequality.nonnegative = nonneg.read(options.nonneg, inequality.names) catch e {
     fail Refusal { message: "--nonneg names '{e.name}', which isn't a variable of the inequality" }
   }
 

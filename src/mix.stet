@@ -49,15 +49,18 @@ fn multiples_left(goal: Goal, terms: [Expression]) -> List<Expression> {
   problem = goal.problem
   var multiples = List<Expression>()
   if problem.equations().is_empty() { return multiples }
-  difference = expansion.to_expression(problem.target, problem.divisor)
+  difference = expansion.to_expression(problem.target, problem.scale)
   rest = expansion.multiply_out(:sum(difference, :negated(expression.sum_of(terms))))
   division = Ideal.of(goal.multiples).divide(rest.polynomial)
   for at, factor in division.factors {
     if factor.is_zero() { continue }
     gap = problem.equations()[at]
-    divisor = rest.divisor.mul(division.scale).mul(gap.scale.denominator)
+    denominator = rest.denominator.mul(division.scale).mul(gap.scale.denominator)
     multiples.push(
-      :product(expansion.to_expression(factor.scaled(gap.scale.numerator), divisor), gap.written)
+      :product(
+        expansion.to_expression(factor.scaled(gap.scale.numerator), denominator),
+        gap.written,
+      )
     )
   }
 
@@ -67,7 +70,7 @@ fn multiples_left(goal: Goal, terms: [Expression]) -> List<Expression> {
 // There's a column for each square.
 type System {
   symmetry: Symmetry,
-  divisor: Integer,
+  scale: Integer,  // the problem's
   squares: List<Square>,
   columns: List<Column>,
   wanted: List<Integer>,
@@ -91,7 +94,7 @@ fn System.new(goal: Goal, squares: [Square]) -> System {
 
   System {
     symmetry: goal.symmetry,
-    divisor: problem.divisor,
+    scale: problem.scale,
     squares: choices.values(),
     columns: choices.keys(),
     wanted: equations.dense(wanted),
@@ -102,7 +105,7 @@ fn System.solve(self) -> List<Group>? {
   (try simplex.solve(@columns, @wanted)).map(weight => {
     // A square's images all have the same column, so they can share its weight equally.
     images = @symmetry.square_images(@squares[weight.column])
-    share = Fraction { numerator: fraction.one(), denominator: @divisor.mul_int(images.size) }
+    share = Fraction { numerator: fraction.one(), denominator: @scale.mul_int(images.size) }
     Group { weight: weight.amount.mul(share).reduced(), column: weight.column, images }
   })
 }

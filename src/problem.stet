@@ -18,7 +18,7 @@ fn Gap.of(condition: Condition) -> Gap? {
   highest = try expanded.polynomial.terms.last()
   polynomial = expanded.polynomial.primitive().scaled(Integer.from_int(highest.coefficient.sign()))
   scale = Fraction {
-    numerator: expanded.divisor.mul(polynomial.coefficient(highest.monomial).abs()),
+    numerator: expanded.denominator.mul(polynomial.coefficient(highest.monomial).abs()),
     denominator: highest.coefficient.abs(),
   }
 
@@ -32,10 +32,10 @@ fn Gap.is_like(self, other: Gap) -> Bool {
 type EquationsFirst = List<Gap>
   where every at in 1..it.size { it[at - 1].is_equation or not it[at].is_equation }
 
-// Is `target` at least 0? It's the inequality's difference times `divisor`, which is positive.
+// Is `target` at least 0? It's the inequality's difference times `scale`, which is positive.
 pub data Problem {
   target: Polynomial,
-  divisor: Integer,
+  scale: Integer,
   is_nonnegative: List<Bool>,  // for each variable
   gaps: EquationsFirst = [],   // no two are alike
 }
@@ -44,7 +44,7 @@ pub fn Problem.of(inequality: Inequality) -> Problem {
   expanded = expansion.multiply_out(inequality.difference())
   problem = Problem {
     target: expanded.polynomial,
-    divisor: expanded.divisor,
+    scale: expanded.denominator,
     is_nonnegative: List.filled_by(inequality.names.size, at => inequality.nonnegative.has(at)),
   }
 

@@ -56,7 +56,7 @@ fn question(inequality: Inequality) -> Text {
   left = notation.write(inequality.left, inequality.names)
   right = notation.write(inequality.right, inequality.names)
   given = inequality.given.map(condition => given_line(condition, inequality.names))
-  "{left} {inequality.relation.symbol} {right}{conditions(inequality)}{given.join("")}"
+  "{left} {inequality.relation.symbol} {right}{for_all_line(inequality)}{given.join("")}"
 }
 
 fn given_line(condition: Condition, names: Names) -> Text {
@@ -67,8 +67,9 @@ fn given_line(condition: Condition, names: Names) -> Text {
   "\ngiven {left} {condition.comparison.symbol} {right}"
 }
 
-fn conditions(inequality: Inequality) -> Text {
-  claim result == statement.conditions_line(inequality)
+// Says which variables are real, and which are nonnegative.
+fn for_all_line(inequality: Inequality) -> Text {
+  claim result == statement.for_all_line(inequality)
 
   var real = List<Text>(), nonnegative = List<Text>(), groups = List<Text>()
   for variable, name in inequality.names {

@@ -35,7 +35,7 @@ pub spec fn repeats(text: [u8], inequality: Inequality) -> Bool {
       and reading.spells(right.bytes, inequality.right, inequality.names)
       and repeats_given(given.texts, inequality)
       and text
-        == left.bytes + symbol + right.bytes + conditions_line(inequality) + given.texts.join("")
+        == left.bytes + symbol + right.bytes + for_all_line(inequality) + given.texts.join("")
   }
 }
 
@@ -60,7 +60,7 @@ pub spec fn repeats_condition(text: [u8], condition: Condition, names: [Text]) -
   }
 }
 
-pub spec fn conditions_line(inequality: Inequality) -> [u8] {
+pub spec fn for_all_line(inequality: Inequality) -> [u8] {
   real = names_among(inequality, inequality.names.size, false)
   nonnegative = names_among(inequality, inequality.names.size, true)
   match (real.is_empty(), nonnegative.is_empty()) {
