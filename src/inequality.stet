@@ -1,16 +1,14 @@
 // The question that a coach asks, and what it means.
 import ./expression { Expression, Names, Point, Ratio }
 
-pub table Relation | symbol: Str {
-  at_least         | ">="
-  at_most          | "<="
-}
-
 pub table Comparison | symbol: Str {
   at_least           | ">="
   at_most            | "<="
   equal              | "="
 }
+
+// The sign of the inequality itself.
+pub type Relation = Comparison where it != :equal
 
 // One neighbouring pair of what follows a --given.
 pub data Condition { left: Expression, comparison: Comparison, right: Expression }
@@ -68,9 +66,10 @@ pub spec fn Inequality.conditions_hold_at(self, point: Point) -> Bool {
 pub spec fn Inequality.holds_at(self, point: Point) -> Bool {
   left = @left.value_at(point)
   right = @right.value_at(point)
-  match @relation {
-    :at_least => left.top * right.bottom >= right.top * left.bottom
-    :at_most => left.top * right.bottom <= right.top * left.bottom
+  if @relation == :at_least {
+    left.top * right.bottom >= right.top * left.bottom
+  } else {
+    left.top * right.bottom <= right.top * left.bottom
   }
 }
 
@@ -86,8 +85,5 @@ pub fn Inequality.difference(self) -> Expression {
   claim every point: Point { @holds_at(point) == (result.value_at(point).top >= 0) }
   claim every point: Point { result.value_at(point) == @gap_at(point) }
 
-  match @relation {
-    :at_least => :sum(@left, :negated(@right))
-    :at_most => :sum(@right, :negated(@left))
-  }
+  if @relation == :at_least { :sum(@left, :negated(@right)) } else { :sum(@right, :negated(@left)) }
 }

@@ -12,6 +12,18 @@ const line_breaks = ascii_set("\n\r")
 const how_to_multiply = "For a product, write * between its letters"
 const one_each = "every condition needs its own --given"
 
+table spellings(sign: Comparison) -> [Str] {
+  :at_least => [">=", "≥"]
+  :at_most  => ["<=", "≤"]
+  :equal    => ["="]
+}
+
+// What a text is read as. It may have only these signs.
+table Role   | signs: [Comparison]           | why_not_strict: Str {
+  inequality | [:at_least, :at_most]         | "a mix of squares can't prove a strict inequality"
+  condition  | [:equal, :at_least, :at_most] | "a condition can't be strict"
+}
+
 // `given` is the position of the text that's at fault, or none if it's the inequality.
 pub data Unreadable { given: Size?, error: scan.ParseError }
 
@@ -41,7 +53,7 @@ pub fn parse(text: Str, given: [Text] = []) -> Inequality {
 fn read_inequality(text: Str, names: [Text]) -> Inequality {
   var parser = Parser { input: scan.new(text), names }
   left = parser.read_side()
-  relation = parser.read_relation()
+  relation = parser.read_sign(:inequality)
   right = parser.read_side()
   if parser.input.skip_to_token() is not none {
     fail parser.input.error("expected an operator or the end")
@@ -55,7 +67,7 @@ fn read_chain(text: Str, names: [Text]) -> List<Condition> {
   var parser = Parser { input: scan.new(text), names }, conditions = List<Condition>()
   var left = parser.read_side()
   while conditions.is_empty() or parser.input.skip_to_token() is not none {
-    comparison = parser.read_comparison()
+    comparison = parser.read_sign(:condition)
     right = parser.read_side_after_sign()
     conditions.push(Condition { left, comparison, right })
     left = right
@@ -98,34 +110,38 @@ fn Parser.eat_any(edit self, spellings: [Str]) -> Bool {
   false
 }
 
-fn Parser.read_relation(edit self) -> Relation {
-  if @eat_any([">=", "≥"]) { return :at_least }
-  if @eat_any(["<=", "≤"]) { return :at_most }
-  if @input.peek() is some('>' | '<') {
-    fail @input.error("a mix of squares can't prove a strict inequality, so write >= or <=")
+fn Parser.read_sign(edit self, role: Role) -> Comparison {
+  for sign in role.signs {
+    if @eat_any(spellings(sign)) { return sign }
   }
 
-  fail @input.error("expected an operator, >= or <=")
+  if @input.peek() is some('>' | '<') {
+    fail @input.error("{role.why_not_strict}, so write >= or <=")
+  }
+
+  symbols = role.signs.map(sign => sign.symbol)
+  last = symbols.size - 1
+  fail @input.error("expected an operator, {symbols[..last].join(", ")} or {symbols[last]}")
 }
 
-fn Parser.read_comparison(edit self) -> Comparison {
-  if @eat_any([">=", "≥"]) { return :at_least }
-  if @eat_any(["<=", "≤"]) { return :at_most }
-  if @eat_any(["="]) { return :equal }
-  if @input.peek() is some('>' | '<') {
-    fail @input.error("a condition can't be strict, so write >= or <=")
+// Returns what comes before the first sign, or none if there's no sign.
+fn before_sign(text: Str) -> [u8]? {
+  for at in 0..text.size {
+    rest = text.bytes[at..]
+    if Comparison.all.any(sign => spellings(sign).any(spelling => rest.starts_with(spelling))) {
+      return text.bytes[..at]
+    }
   }
 
-  fail @input.error("expected an operator, =, >= or <=")
+  none
 }
 
 // What stands between two signs could be the end of one condition and the start of another, as in
 // a >= 1 b >= 2. So it has to be on one line, and white space doesn't multiply there.
 fn Parser.read_side_after_sign(edit self) -> Expression {
-  var ahead = scan.new(@input.rest)
-  side = ahead.eat_chars_while(c => c is not '=' | '≥' | '≤')
-  @is_between_signs = not ahead.is_at_end()
-  if @is_between_signs and side.bytes.find_in(line_breaks) is some(at) {
+  between = before_sign(@input.rest)
+  @is_between_signs = between is not none
+  if between is some(side) and side.find_in(line_breaks) is some(at) {
     fail @input.error_at(@input.offset() + at, "a chain has to be on one line, and {one_each}")
   }
 

@@ -44,7 +44,7 @@ test "an inequality means what was typed, however it's spelled" (
 ) {
   (left, right) = (left_side.typed(values), right_side.typed(values))
   (symbol, relation) =
-    each((">=", Relation.at_least), ("≥", :at_least), ("<=", :at_most), ("≤", :at_most))
+    each((">=", Comparison.at_least), ("≥", :at_least), ("<=", :at_most), ("≤", :at_most))
   tokens = left.tokens + [symbol] + right.tokens
   used = Name.all.filter(name => tokens.has(name.text))
 
