@@ -17,6 +17,10 @@ pub spec fn is_positive_mix(mix: Expression, nonnegative: [Size]) -> Bool {
   }
 }
 
+// A gap is a difference, which is kept as a sum whose second part is negated. A proof never
+// subtracts a term, so this shape tells a gap, which is one term or factor, from a sum of terms.
+pub spec fn has_gap_shape(formula: Expression) -> Bool { formula is :sum(_, :negated(_)) }
+
 // It's the gap of one of the given equations, or else of one of the other given conditions.
 pub spec fn is_gap(factor: Expression, given: [Condition], of_equation: Bool) -> Bool {
   any condition in given {
@@ -30,14 +34,14 @@ pub spec fn is_positive_term(term: Expression, inequality: Inequality) -> Bool {
     :product(first, second) => {
       is_positive_term(first, inequality) and is_positive_term(second, inequality)
     }
-    :sum(_, :negated(_)) => is_gap(term, inequality.given, false)
+    :sum(_, _) if has_gap_shape(term) => is_gap(term, inequality.given, false)
     else => is_positive_mix(term, inequality.nonnegative)
   }
 }
 
 // It adds up positive terms, and multiples of equations' gaps.
 pub spec fn is_sum_of_terms(mix: Expression, inequality: Inequality) -> Bool {
-  if mix is :sum(first, second) and second is not :negated(_) {
+  if mix is :sum(first, second) and not has_gap_shape(mix) {
     return is_sum_of_terms(first, inequality) and is_sum_of_terms(second, inequality)
   }
 
@@ -94,7 +98,7 @@ pub fn accepts_proof(inequality: Inequality, mix: Expression, divisor: Divisor? 
 fn has_only_plain_terms(mix: Expression, inequality: Inequality) -> Bool {
   claim result == is_sum_of_terms(mix, inequality)
 
-  if mix is :sum(first, second) and second is not :negated(_) {
+  if mix is :sum(first, second) and not looks_like_gap(mix) {
     return has_only_plain_terms(first, inequality) and has_only_plain_terms(second, inequality)
   }
 
@@ -109,9 +113,16 @@ fn has_no_negative_factor(term: Expression, inequality: Inequality) -> Bool {
     :product(first, second) => {
       has_no_negative_factor(first, inequality) and has_no_negative_factor(second, inequality)
     }
-    :sum(_, :negated(_)) => is_given(term, inequality.given, false)
+    :sum(_, _) if looks_like_gap(term) => is_given(term, inequality.given, false)
     else => has_no_negative_part(term, inequality.nonnegative)
   }
+}
+
+// The code's own test for a gap, which is kept apart from the definition that it's checked against.
+pub fn looks_like_gap(formula: Expression) -> Bool {
+  claim result == has_gap_shape(formula)
+
+  formula is :sum(_, :negated(_))
 }
 
 fn is_given(gap: Expression, given: [Condition], of_equation: Bool) -> Bool {
@@ -138,7 +149,7 @@ proof fn terms_are_nonnegative(inequality: Inequality, mix: Expression, point: P
   require is_sum_of_terms(mix, inequality), inequality.conditions_hold_at(point)
   claim mix.value_at(point).top >= 0
 
-  if mix is :sum(first, second) and second is not :negated(_) {
+  if mix is :sum(first, second) and not has_gap_shape(mix) {
     terms_are_nonnegative(inequality, first, point)
     terms_are_nonnegative(inequality, second, point)
   } else if is_positive_term(mix, inequality) {
@@ -155,7 +166,7 @@ proof fn positive_term_is_nonnegative(inequality: Inequality, term: Expression, 
       positive_term_is_nonnegative(inequality, first, point)
       positive_term_is_nonnegative(inequality, second, point)
     }
-    :sum(_, :negated(_)) => {}
+    :sum(_, _) if has_gap_shape(term) => {}
     else => positive_mix_is_nonnegative(inequality.nonnegative, term, point)
   }
 }

@@ -42,7 +42,7 @@ pub fn write_proof(mix: Expression, inequality: Inequality) -> Text {
     statement.is_sum_of_terms(result, inequality, none)
   }
 
-  if mix is :sum(first, second) and second is not :negated(_) {
+  if mix is :sum(first, second) and not check.looks_like_gap(mix) {
     (before, after) = (write_proof(first, inequality), write_proof(second, inequality))
     proof sum_reads_back(before, first, after, second, inequality.names, :term_per_line)
     return added(before, after, :term_per_line)
@@ -62,7 +62,7 @@ pub fn write_quotients(mix: Expression, divisor: Divisor, inequality: Inequality
     statement.is_sum_of_terms(result, inequality, divisor)
   }
 
-  if mix is :sum(first, second) and second is not :negated(_) {
+  if mix is :sum(first, second) and not check.looks_like_gap(mix) {
     before = write_quotients(first, divisor, inequality)
     after = write_quotients(second, divisor, inequality)
     proof quotients_read_back(before, first, after, second, divisor.sum, inequality.names)
@@ -97,7 +97,7 @@ fn write_term(term: Expression, inequality: Inequality) -> Text {
 
       "{before}*{after}"
     }
-    :sum(_, :negated(_)) => {
+    :sum(_, _) if check.looks_like_gap(term) => {
       text = write(term, inequality.names)
       proof group_reads_back(text, term, inequality.names)
       "({text})"

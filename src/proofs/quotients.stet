@@ -3,7 +3,7 @@ part of notation
 
 // What the terms mean if each is divided, and then they're added up.
 spec fn each_divided(mix: Expression, divisor: Expression, setting: Setting) -> Meaning {
-  if mix is :sum(first, second) and second is not :negated(_) {
+  if mix is :sum(first, second) and not check.has_gap_shape(mix) {
     return each_divided(first, divisor, setting).plus(each_divided(second, divisor, setting))
   }
 
@@ -49,7 +49,7 @@ proof fn division_reads_back(
   names: [Text],
 ) {
   require reads_as_product(before, term, names), reads_as_sum(inner, divisor, names)
-  require not (term is :sum(_, second) and second is not :negated(_))
+  require term is not :sum(_, _) or check.has_gap_shape(term)
   claim reads_as_quotients(before + "/(" + inner + ")", term, divisor, names)
 
   group = ['('] + inner + [')']
@@ -73,7 +73,7 @@ proof fn quotients_read_back(
 ) {
   require reads_as_quotients(before, first, divisor, names),
     reads_as_quotients(after, second, divisor, names)
-  require second is not :negated(_)
+  require not check.has_gap_shape(:sum(first, second))
   claim reads_as_quotients(
     before + signed(after, :term_per_line),
     :sum(first, second),
@@ -104,7 +104,7 @@ proof fn division_distributes(mix: Expression, divisor: Expression, setting: Set
     all_divided(mix, divisor, setting).value,
   )
 
-  if mix is :sum(first, second) and second is not :negated(_) {
+  if mix is :sum(first, second) and not check.has_gap_shape(mix) {
     division_distributes(first, divisor, setting)
     division_distributes(second, divisor, setting)
     products_add_up(
