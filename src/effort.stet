@@ -30,6 +30,30 @@ pub Allowance is Effort {
 // The bits of a number after its leading one.
 pub fn bits(number: Integer) -> F64 { F64(max(number.magnitude.bit_length() - 1, 0)) }
 
+// The weights, from here on, say how many steps each kind of work counts for. Changing one can
+// change which proof is printed, and even whether one is found, since the count decides when the
+// detour starts and when it gives up. So can moving a call of `spend`, or doing its work twice.
+
+// Writing a polynomial as a column: for each of its terms, and each equation that it adds to.
+pub const per_column_term = 300.0
+
+// Estimating a polynomial at a point: for each coordinate's logarithm, and for each term.
+pub const per_estimated_coordinate = 4.0
+pub const per_estimated_term = 12.0
+
+// Multiplying polynomials: for each product of two terms.
+pub const per_term_product = 90.0
+
+// A step of the simplex method: for each entry that's read to choose a column. Then each number
+// that's updated counts as this many multiplications.
+pub const per_priced_entry = 1.5
+pub const multiplications_per_update = 2.0
+
+// A step toward a numerical solution: for each pair of independent equations and each unknown, to
+// make them orthonormal. Setting them up counts for each cell and each entry of its block's matrix.
+pub const per_orthonormal_product = 0.3
+pub const per_cell_product = 0.1
+
 // The steps that it takes to multiply two numbers of this many bits.
 pub fn to_multiply(bits: F64) -> F64 { 30.0 + (bits / 64.0).pow(1.6) }
 

@@ -67,7 +67,7 @@ pub fn Equations.column(edit self, polynomial: Polynomial) -> Column {
     }
   }
 
-  Effort.spend(300.0 * F64(polynomial.terms.size + totals.size))
+  Effort.spend(effort.per_column_term * F64(polynomial.terms.size + totals.size))
   entries = totals.map((row, value) => Entry { row, value })
   entries.filter(entry => not entry.value.is_zero()).sorted_by(entry => entry.row)
 }

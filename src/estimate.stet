@@ -57,7 +57,9 @@ pub fn Estimator.relative_slopes(self, point: [F64]) -> List<F64> {
 
 // Returns each term's value over the size of the largest, or nothing if they're all 0.
 fn Estimator.term_values(self, point: [F64]) -> List<F64> {
-  Effort.spend(4.0 * F64(point.size) + 12.0 * F64(@terms.size))
+  Effort.spend(
+    effort.per_estimated_coordinate * F64(point.size) + effort.per_estimated_term * F64(@terms.size)
+  )
   logs = point.map(coordinate => coordinate.abs().ln())
   var values = @terms.map(term => {
     term.log_size + term.powers.sum(power => power.exponent * logs[power.variable])

@@ -26,7 +26,9 @@ pub fn solve(blocks: [Block], right_sides: [F64]) -> Solution? {
 
   var unmet = 1.0  // the share of the first mismatch that's left
   for _ in 0..max_steps {
-    Effort.spend(0.3 * F64(start.independent.size).powi(2) * F64(at_identity.size))
+    Effort.spend(
+      effort.per_orthonormal_product * F64(start.independent.size).powi(2) * F64(at_identity.size)
+    )
     all = equations(blocks, roots, right_sides)
     basis = matrix.orthonormal(start.independent.map(row => all[row]), 0.0).equations
     var to_center = copy at_identity, to_solution = List.filled(at_identity.size, 0.0)
@@ -60,7 +62,8 @@ pub fn solve(blocks: [Block], right_sides: [F64]) -> Solution? {
 fn equations(blocks: [Block], roots: [Matrix], right_sides: [F64]) -> List<Equation> {
   var found = right_sides.map(right => Equation { left: [], right })
   for at, block in blocks {
-    Effort.spend((0.1 * F64(block.cells.size) + F64(right_sides.size)) * F64(block.size).powi(2))
+    steps_per_entry = effort.per_cell_product * F64(block.cells.size) + F64(right_sides.size)
+    Effort.spend(steps_per_entry * F64(block.size).powi(2))
     var halves = List.filled(right_sides.size, matrix.zero(block.size))
     for cell in block.cells {
       for k, factor in roots[at][cell.i] {

@@ -17,7 +17,7 @@ pub fn solve(columns: [Column], target: [Integer]) -> List<Weight>? {
   entry_count = columns.sum(column => column.size)
   var tableau = Tableau(target)
   while tableau.rows.any(row => row.column is none and not row.value.is_zero()) {
-    Effort.spend(1.5 * F64(entry_count))
+    Effort.spend(effort.per_priced_entry * F64(entry_count))
     entering = try most_useful(columns, directions, tableau.prices())
     tableau.enter(entering, columns[entering])
   }
@@ -109,7 +109,8 @@ fn Tableau.enter(edit self, entering: Size, column: Column) {
   rates = @rows.map(row => dot(row.inverse, column))
   leaving = @first_to_run_out(rates)
   pivot = @rows[leaving]
-  steps_per_number = 2.0 * effort.to_multiply(effort.bits(@determinant))
+  steps_per_number =
+    effort.multiplications_per_update * effort.to_multiply(effort.bits(@determinant))
   for at, rate in rates {
     if at == leaving or (rate.is_zero() and rates[leaving] == @determinant) { continue }
     step = Elimination { keep: rates[leaving], remove: rate, divisor: @determinant }

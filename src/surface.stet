@@ -14,7 +14,6 @@ import ./problem { Problem }
 
 const anchor_tries = 2000
 const max_anchors = 2
-const steps_per_term = 90.0
 
 // The polynomial is made 0 by choosing the variable, or by sliding along a line through an anchor.
 data Step { polynomial: Polynomial, variable: Size, anchors: List<List<Fraction>> = [] }
@@ -93,7 +92,7 @@ fn eliminated(polynomial: Polynomial, step: Step) -> Polynomial {
   top = rest.scaled(Integer.from_int(-1))
   var total = Polynomial.of([]), bottom = Polynomial.constant(fraction.one())
   for factor in reverse powers_of(step.variable, polynomial) {
-    Effort.spend(steps_per_term * F64(total.terms.size) * F64(top.terms.size))
+    Effort.spend(effort.per_term_product * F64(total.terms.size) * F64(top.terms.size))
     total = total.mul(top).add(factor.mul(bottom))
     bottom = bottom.mul(slope)
   }
@@ -220,7 +219,8 @@ fn steps_to_expand(monomial: Monomial, coordinates: [Polynomial]) -> F64 {
     half_bits += F64(exponent) * terms.sum(term => effort.bits(term.coefficient)) / 4.0
   }
 
-  steps_per_term * squarings + half_terms.powi(2) * (steps_per_term + effort.to_multiply(half_bits))
+  effort.per_term_product * squarings
+    + half_terms.powi(2) * (effort.per_term_product + effort.to_multiply(half_bits))
 }
 
 // Finds the roots that are fractions, if it's a power of t times a quadratic at most. If every
