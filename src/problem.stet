@@ -71,9 +71,9 @@ fn Problem.equation_count(self) -> Size { @gaps.partition_point(gap => gap.is_eq
 
 pub fn Problem.variable_count(self) -> Size { @is_nonnegative.size }
 
-pub fn Problem.term_count(self) -> Int {
-  @target.terms.size + @gaps.sum(gap => gap.polynomial.terms.size)
-}
+pub fn Problem.term_count(self) -> Int { @target.terms.size + @gap_term_count() }
+
+pub fn Problem.gap_term_count(self) -> Int { @gaps.sum(gap => gap.polynomial.terms.size) }
 
 pub fn Problem.has_conditions(self) -> Bool { not @gaps.is_empty() }
 

@@ -28,8 +28,6 @@ fn Step.is_solvable(self) -> Bool { @degree() <= 2 }
 // No step changes a variable of those before it.
 pub type Surface { steps: List<Step> }
 
-pub fn Surface.trivial() -> Surface { Surface { steps: [] } }
-
 pub fn Surface.of(problem: Problem) -> Surface {
   var equations = problem.equations().map(gap => gap.polynomial), linear = List<Step>()
   while simplest_linear(equations, problem.variable_count()) is some(step) {
