@@ -1,16 +1,9 @@
 import ./grid
-import ./notation
-import ./samples { asked }
-
-fn shown(family: Family) -> Text {
-  multiplier = expression.product_of(expansion.powers_in(family.multiplier))
-  basis = family.basis.map(member => notation.write(expansion.to_expression(member), samples.names))
-  "{notation.write(multiplier, samples.names)}: {basis.join(", ")}"
-}
+import ./samples { asked, shown_families }
 
 fn listed(text: Str, nonnegative: Str) -> Text {
   found = families(Problem.of(asked(text, nonnegative))) else return "too many"
-  found.map(family => shown(family)).join("; ")
+  shown_families(found, samples.names)
 }
 
 test listed {
@@ -25,6 +18,6 @@ test "the squares have to vanish where the sides are equal" {
   problem = Problem.of(asked("a^3 + 8b^3 >= 2ab(a + 2b)", "ab"))
   zeros = grid.search(problem).zeros
   found = families(problem) else panic("there are few")
-  expect found.map(family => shown(family.vanishing_at(problem, zeros)))
-    == ["b: a - 2*b", "a: a - 2*b"]
+  expect shown_families(found.map(family => family.vanishing_at(problem, zeros)), samples.names)
+    == "b: a - 2*b; a: a - 2*b"
 }

@@ -1,7 +1,4 @@
-import ./expansion
-import ./notation
-import ./samples { asked }
-import ./expression
+import ./samples { asked, shown_families }
 import ./symmetry { Symmetry }
 
 // The pruned families of a degree. Their multipliers call the first bound g.
@@ -10,15 +7,8 @@ fn listed(text: Str, given: Str, degree: Int) -> Text {
   names = asked(text).names + ["g"]
   all = families(problem, degree) else return "too many"
   (symmetry, multiples) = (Symmetry.trivial(), ideal.multiples(problem, degree))
-  pruned(Goal { problem, symmetry, multiples }, all)
-    .filter(family => not family.basis.is_empty())
-    .map(family => {
-      multiplier =
-        notation.write(expression.product_of(expansion.powers_in(family.multiplier)), names)
-      basis = family.basis.map(member => notation.write(expansion.to_expression(member), names))
-      "{multiplier}: {basis.join(", ")}"
-    })
-    .join("; ")
+  kept = pruned(Goal { problem, symmetry, multiples }, all)
+  shown_families(kept.filter(family => not family.basis.is_empty()), names)
 }
 
 test listed {

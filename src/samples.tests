@@ -1,7 +1,11 @@
-// Small expressions and points in three variables, for tests with generated inputs.
-import ./expression { Expression, Point }
+// What the tests share: small expressions and points in three variables to generate, a short way to
+// ask a question, and a way to show families of squares.
+import ./expansion
+import ./expression { Expression, Names, Point }
+import ./family { Family }
 import ./fraction { Fraction }
 import ./inequality { Inequality }
+import ./notation
 import ./parser
 
 pub const names: List<Text> = ["a", "b", "c"]
@@ -47,4 +51,16 @@ pub fn asked(text: Str, nonnegative: Str = "", given: Str = "") -> Inequality {
   }
 
   inequality
+}
+
+// Each family is its multiplier and then its basis, as in "1: b, a; a*b: 1".
+pub fn shown_families(families: [Family], variable_names: Names) -> Text {
+  shown = families.map(family => {
+    multiplier = expression.product_of(expansion.powers_in(family.multiplier))
+    basis =
+      family.basis.map(member => notation.write(expansion.to_expression(member), variable_names))
+    "{notation.write(multiplier, variable_names)}: {basis.join(", ")}"
+  })
+
+  shown.join("; ")
 }
