@@ -1,5 +1,8 @@
+import ./refusals { refusal }
 import ./samples { SmallPositive }
 import ./typing { Atom, Gap, Name, Power, Raised, Sum, Values }
+
+// What an inequality means
 
 // The value of a left side, where the variables are 2, 3 and 5 in alphabetical order.
 fn value(side: Str) -> Text {
@@ -58,6 +61,26 @@ test "an inequality means what was typed, however it's spelled" (
   expect inequality.relation == relation and inequality.nonnegative.is_empty()
 }
 
+// What's refused in an inequality. words.tests has the words.
+
+test refusal {
+  ""                  => "1: expected a number, a variable or ("
+  "a + b"             => "6: expected an operator, >= or <="
+  "a = b"             => "3: expected an operator, >= or <="
+  "a > b"             => "3: a mix of squares can't prove a strict inequality, so write >= or <="
+  "a >= b >= c"       => "8: expected an operator or the end"
+  "a 2 >= 0"          => "3: expected an operator, >= or <="
+  "a^2^3 >= 0"        => "4: expected an operator, >= or <="
+  "(a >= 0"           => "4: expected an operator or )"
+  "1/a >= 0"          => "3: a polynomial can't divide by a variable, so multiply it out first"
+  "a/(1-1) >= 0"      => "3: this divides by zero"
+  "a^-1 >= 0"         => "3: expected a whole exponent from 0 to 1,000,000,000"
+  "a^0.5 >= 0"        => "3: expected a whole exponent from 0 to 1,000,000,000"
+  "a^1000000001 >= 0" => "3: expected a whole exponent from 0 to 1,000,000,000"
+  "1. >= 0"           => "3: expected a digit after the point"
+  "2sqrt (ab) >= 0"   => "2: sqrt isn't a polynomial. For a product, write * between its letters"
+}
+
 // Nothing may be skipped in silence, such as the ! of x! or the bars of |x|.
 test "a character that means nothing here is refused, wherever it stands" (
   side: Sum,
@@ -97,84 +120,10 @@ test "a slash is refused if a coach may have meant it to take in more" (
   expect refusal(each("{side} >= 0", "0 <= ({side})^2")) != "accepted"
 }
 
-fn refusal(text: Str) -> Text {
-  _ = parse(text) catch e { return "{e.error.column}: {e.error.message}" }
-  "accepted"
-}
-
-test refusal {
-  ""                  => "1: expected a number, a variable or ("
-  "a + b"             => "6: expected an operator, >= or <="
-  "a = b"             => "3: expected an operator, >= or <="
-  "a > b"             => "3: a mix of squares can't prove a strict inequality, so write >= or <="
-  "a >= b >= c"       => "8: expected an operator or the end"
-  "a 2 >= 0"          => "3: expected an operator, >= or <="
-  "a^2^3 >= 0"        => "4: expected an operator, >= or <="
-  "(a >= 0"           => "4: expected an operator or )"
-  "1/a >= 0"          => "3: a polynomial can't divide by a variable, so multiply it out first"
-  "a/(1-1) >= 0"      => "3: this divides by zero"
-  "a^-1 >= 0"         => "3: expected a whole exponent from 0 to 1,000,000,000"
-  "a^0.5 >= 0"        => "3: expected a whole exponent from 0 to 1,000,000,000"
-  "a^1000000001 >= 0" => "3: expected a whole exponent from 0 to 1,000,000,000"
-  "1. >= 0"           => "3: expected a digit after the point"
-  "2sqrt (ab) >= 0"   => "2: sqrt isn't a polynomial. For a product, write * between its letters"
-}
-
-test "a function is refused, whatever its case and whatever follows it" {
-  name = each("sqrt", "Sqrt", "SQRT", "abs", "max", "sin", "Log", "ln", "cyc")
-  argument = each("(x)", " (x)", " x", "x", "2 ab", " 2", "^2 x", "*x", "[x]")
-  before = each("", "2", "bc", "a^2 + ", "x1", "3/")
-  expect refusal("{before}{name}{argument} >= 0")
-    == "{before.size + 1}: {name} isn't a polynomial. For a product, write * between its letters"
-}
-
-test "a function is refused with no argument too" {
-  expect refusal(each("a^2b + cyc >= 0", "0 <= a + sym", "1 + x + sqrt -x >= 0"))
-    .contains("isn't a polynomial")
-}
-
-test "a constant, a Greek letter or a condition in words is refused" {
-  expect refusal("x^2 + Pi >= 0").starts_with("7: Pi isn't a variable, which is one letter")
-  expect refusal("alpha^2 >= 0").starts_with("1: alpha isn't a variable, which is one letter")
-  expect refusal("x^3 >= 0 for positive x").starts_with("10: for can't begin a condition")
-}
-
-const wording = """
-  Prove Show that the inequality holds and find all any every real positive nonnegative numbers
-  such are Let suppose then thus also not less than greater least most squared cubed times over plus
-  minus half twice nonneg time help erf sqr det ctg arg frac cdot geq leq tau rho chi infinity
-  """
-
-test "a word is never read as a product, listed or not, wherever it stands" (
-  side: Sum,
-  values: Values,
-  position: u16,
-  gap: Gap,
-) {
-  tokens = side.typed(values).tokens + [">=", "a"]
-  at = Int(position) % (tokens.size + 1)
-  (before, after) = (tokens[..at].join(gap.text), tokens[at..].join(gap.text))
-  for word in wording.words() { expect refusal("{before} {word} {after}") != "accepted" }
-}
-
-test "the products that a contest has are read with no *" {
-  question = each(
-    "abc >= 0",
-    "xyzw + pqr >= ABC",
-    "abc + bcd + cda + dab >= 0",
-    "a^2 + b^2 >= kab",
-    "(ax + by)^2 >= 4axby",
-    "x1x2x3 >= 0",
-    "t^2 + h^2 + a^2 >= that",
-  )
-
-  expect refusal(question) == "accepted"
-}
-
-test "scientific notation is refused, and a variable named e isn't" {
-  expect refusal("x^2 >= -{each("1e-3", "1e−3", "1e3", "1E+3", "2e10x")}")
-    == "10: for a power of ten, write 10^3 or 1/10^3. For a product, write * before the e"
-  expect refusal(each("2e - 3 >= 2e", "2e-f >= 2*e-3", "e1^2 >= 3 e2")) == "accepted"
+test "notation that isn't read is refused" {
+  side =
+    each("|x|", "x!", "x²", "√x", "π", "x_1", "[x]", "1,000", "5%", "x^(1/2)", "x^y", "\\frac12")
+  expect refusal("{side} >= 0") != "accepted" and refusal("0 <= {side}") != "accepted"
 }
 
 // Whatever looks ahead for a sign has to know each of its spellings.
@@ -192,17 +141,6 @@ test "a typeset sign is read and refused just where the plain one is" {
   }
 }
 
-test "a product that's spelled like a function can still be asked" {
-  expect refusal(each("s*q*r*t >= 0", "a b s >= 0", "lm + ln + mn >= ln", "(ln)^2 - ln ≥ ln - 1"))
-    == "accepted"
-}
-
-test "notation that isn't read is refused" {
-  side =
-    each("|x|", "x!", "x²", "√x", "π", "x_1", "[x]", "1,000", "5%", "x^(1/2)", "x^y", "\\frac12")
-  expect refusal("{side} >= 0") != "accepted" and refusal("0 <= {side}") != "accepted"
-}
-
 test "deep nesting is refused" {
   expect refusal("(".repeat(5000)).ends_with("the parentheses are nested too deeply")
 }
@@ -212,6 +150,8 @@ test "damaged input is read or refused, and never panics" (position: u8, replace
   at = Int(position) % text.size
   expect refusal(text[..at] + replacement + text[at + 1..]).size > 0
 }
+
+// Conditions and their chains
 
 test "conditions mean what was typed, a pair at a time and in order" (
   chains: List<[Sum; 3]>,
@@ -245,37 +185,27 @@ test "conditions mean what was typed, a pair at a time and in order" (
   }
 }
 
-// Each letter is a variable here, so no word gives itself away by having letters of its own.
-const every_letter = "a b c d e f g h i j k l m n o p q r s t u v w x y z"
-
-fn refusal_among_letters(chain: Str) -> Text {
-  _ = parse("{every_letter} >= {every_letter.upper_ascii()}", [chain]) catch e {
-    return e.error.message
-  }
-
-  "accepted"
+test "one text's last letter doesn't run into the next text" {
+  expect parse("1 >= x", ["2 >= y", "3 = z"]).names == ["x", "y", "z"]
 }
 
-const greek_alphabet = """
-  α alpha, β beta, γ gamma, δ delta, ε epsilon, ζ zeta, η eta, θ theta, ι iota, κ kappa, λ lambda,
-  μ mu, ν nu, ξ xi, ο omicron, π pi, ρ rho, σ sigma, τ tau, υ upsilon, φ phi, χ chi, ψ psi, ω omega
-  """
-
-test "every Greek letter is refused by its name, whatever its case and wherever it stands" {
-  letters = greek_alphabet.split(',').map(entry => entry.trim().cut(' '))
-  expect letters.map(letter => copy letter.0).join("") == "αβγδεζηθικλμνξοπρστυφχψω"
-  before = each("", "2", "y", "x1", "a^2 + ", "(b)*")
-  after = each("", "^2", "y", "2", " x", "(x)")
-  for (_, lower) in letters {
-    name = lower else panic("each letter has a name")
-    for typed in [copy name, name.upper_ascii(), name[..1].upper_ascii() + name[1..]] {
-      objection = "{typed} isn't a variable"
-      expect refusal("{before}{typed}{after} >= 0").starts_with("{before.size + 1}: {objection}")
-      expect refusal_among_letters("0 = {before}{typed}{after}").starts_with(objection)
-    }
-
-    expect refusal_among_letters("0 = {name.chars.map(c => "{c}").join("*")}") == "accepted"
-  }
+test refusal {
+  "lm + mn + ln = 1", :condition => "accepted"
+  "1 = 2", :condition            => "accepted"
+  "", :condition                 => "1: expected a number, a variable or ("
+  "a + b", :condition            => "6: expected an operator, =, >= or <="
+  "a > b", :condition            => "3: a condition can't be strict, so write >= or <="
+  "0 <= a < 1", :condition       => "8: a condition can't be strict, so write >= or <="
+  "a = b =", :condition          => "8: expected a number, a variable or ("
+  "a == b", :condition           => "4: expected a number, a variable or ("
+  "a => b", :condition           => "4: expected a number, a variable or ("
+  "a != b", :condition           => "3: expected an operator, =, >= or <="
+  "a = 1, b = 2", :condition     => "6: expected an operator, =, >= or <="
+  "1/a = b", :condition          => "3: a polynomial can't divide by a variable, so multiply it out first"
+  "a/2b = 1", :condition         => "4: this may be part of the divisor. If it isn't, write * before it"
+  "a = 1 then b = 2", :condition => "7: this may begin another condition, and every condition needs its own --given. For a product, write * before it"
+  "a = 1\n-b = 2", :condition    => "6: a chain has to be on one line, and every condition needs its own --given"
+  "a = 1 -b = 2", :condition     => "accepted"
 }
 
 test "two conditions are never read as one chain, however they're joined" (
@@ -288,53 +218,15 @@ test "two conditions are never read as one chain, however they're joined" (
   first = "{a}{signs[0].symbol}{b}"
   second = "{c}{signs[1].symbol}{d}"
   for joint in ["\n", "\r", " \r\n ", "and", " and ", " AND ", "or", " or ", " Or ", ", ", "; "] {
-    expect refusal_among_letters("{first}{joint}{second}") != "accepted"
-    expect refusal_among_letters("({first}){joint}({second})") != "accepted"
+    expect refusal("{first}{joint}{second}", :among_letters) != "accepted"
+    expect refusal("({first}){joint}({second})", :among_letters) != "accepted"
   }
 
   // Nothing tells a=1 -b=2 from a chain.
   if ["+", "-", "−"].any(sign => second.starts_with(sign)) { return }
   for joint in [" ", "\t", "   "] {
-    expect refusal_among_letters("{first}{joint}{second}") != "accepted"
+    expect refusal("{first}{joint}{second}", :among_letters) != "accepted"
   }
-}
-
-// Why it's refused as the second of three conditions.
-fn condition_refusal(text: Str) -> Text {
-  _ = parse("a >= b", ["a >= 0", text, "b >= 0"]) catch e {
-    expect e.given == 1
-    return "{e.error.column}: {e.error.message}"
-  }
-
-  "accepted"
-}
-
-test condition_refusal {
-  "lm + mn + ln = 1" => "accepted"
-  "1 = 2"            => "accepted"
-  ""                 => "1: expected a number, a variable or ("
-  "a + b"            => "6: expected an operator, =, >= or <="
-  "a > b"            => "3: a condition can't be strict, so write >= or <="
-  "0 <= a < 1"       => "8: a condition can't be strict, so write >= or <="
-  "a = b ="          => "8: expected a number, a variable or ("
-  "a == b"           => "4: expected a number, a variable or ("
-  "a => b"           => "4: expected a number, a variable or ("
-  "a != b"           => "3: expected an operator, =, >= or <="
-  "a = 1, b = 2"     => "6: expected an operator, =, >= or <="
-  "1/a = b"          => "3: a polynomial can't divide by a variable, so multiply it out first"
-  "a/2b = 1"         => "4: this may be part of the divisor. If it isn't, write * before it"
-  "a = 1 then b = 2" => "7: this may begin another condition, and every condition needs its own --given. For a product, write * before it"
-  "a = 1\n-b = 2"    => "6: a chain has to be on one line, and every condition needs its own --given"
-  "a = 1 -b = 2"     => "accepted"
-}
-
-test "and and or are refused in any case, wherever they stand" {
-  word = each("and", "AND", "or", "Or")
-  (before, after) = each(("a = 1 ", " b = 2"), ("a = b/2 ", " b = 2"), ("a = b", "c"), ("", " = 1"))
-  objection = "{word} can't join conditions, so every condition needs its own --given"
-  expect condition_refusal("{before}{word}{after}").starts_with("{before.size + 1}: {objection}")
-  expect refusal("a >= b {word} c >= d").starts_with("8: {objection}")
-  expect refusal("a*n*d >= o*r + a n d") == "accepted"
 }
 
 test "white space multiplies everywhere but between two signs" {
@@ -342,24 +234,12 @@ test "white space multiplies everywhere but between two signs" {
     each(("a", "b"), ("2", "a"), ("1/2", "a"), ("a^2", "b"), ("(a + 1)", "(b + 1)"), ("(a", "b)"))
   spaced = "{first}{each(" ", "\t", "  ")}{second}"
   sign = each("<=", "≥", "=")
-  expect condition_refusal("0 {sign} {spaced} {sign} 1").contains("needs its own --given")
-  expect condition_refusal("0 = 0 {sign} {spaced} {sign} 1").contains("needs its own --given")
-  expect condition_refusal("{spaced} {sign} {first}{second} {sign} {spaced}") == "accepted"
-  expect condition_refusal("\n{first}\n{second} = {first} * {second} =\n{spaced}\n") == "accepted"
+  expect refusal("0 {sign} {spaced} {sign} 1", :condition).contains("needs its own --given")
+  expect refusal("0 = 0 {sign} {spaced} {sign} 1", :condition).contains("needs its own --given")
+  expect refusal("{spaced} {sign} {first}{second} {sign} {spaced}", :condition) == "accepted"
+  expect refusal("\n{first}\n{second} = {first} * {second} =\n{spaced}\n", :condition) == "accepted"
 }
 
 test "deep nesting is refused in a condition too" {
-  expect condition_refusal("(".repeat(5000)).ends_with("the parentheses are nested too deeply")
-}
-
-test "whether letters look like a word is judged over the whole question" {
-  expect parse("abx >= aby", ["x >= y", "ab = 1"]).names == ["a", "b", "x", "y"]
-  expect parse("a + x >= y", ["axy = 1"]).names == ["a", "x", "y"]
-  expect parse("a >= 0", ["axy = 1", "x = y"]).names == ["a", "x", "y"]
-  expect parse("a >= 0", ["axy = 1"]) fails Unreadable { given: some(0), .. }
-  expect parse("axy >= 0", ["a = 1"]) fails Unreadable { given: none, .. }
-}
-
-test "one text's last letter doesn't run into the next text" {
-  expect parse("1 >= x", ["2 >= y", "3 = z"]).names == ["x", "y", "z"]
+  expect refusal("(".repeat(5000), :condition).ends_with("the parentheses are nested too deeply")
 }
