@@ -4,7 +4,8 @@ import functools
 import random
 import time
 
-import answers
+from answers import TRIANGLE
+from checker import PROVED, Question, ask, names_in
 
 SUM = "a + b + c + d >= 4"
 CYCLE = "a^2*b + b^2*c + c^2*d + d^2*a >= 4"
@@ -18,18 +19,17 @@ def seconds_allowed():
     Without --thorough, `stet test --scripts` makes a build that's several times slower.
     """
     start = time.monotonic()
-    answers.answer(PAIRS, "abc", given=["a^2 + b^2 + c^2 + a*b*c = 4"])
+    ask(Question(PAIRS, "abc", ["a^2 + b^2 + c^2 + a*b*c = 4"]))
     return max(10, int(16 * (time.monotonic() - start)))
 
 
 def check_proved(question, nonnegative, given):
     options = ["--time", f"{seconds_allowed()}s"]
-    code = answers.answer(question, nonnegative, given=given, options=options)
-    assert code == answers.PROVED, (question, given)
+    assert ask(Question(question, nonnegative, given), options=options) == PROVED, (question, given)
 
 
 def check_spare_bounds():
-    check_proved(SUM, "abcd", ["a*b*c*d = 1", *answers.TRIANGLE])
+    check_proved(SUM, "abcd", ["a*b*c*d = 1", *TRIANGLE])
     check_proved(SUM, "abcd", ["a*b*c*d = 1", "a <= 2", "b <= 3", "c <= 4", "d <= 5"])
     check_proved(CYCLE, "abcd", ["a*b*c*d = 1", "a + b <= 5"])
     check_proved(PAIRS, "abc", ["a^2 + b^2 + c^2 + a*b*c = 4", "a <= 2", "b <= 3"])
@@ -43,7 +43,7 @@ QUICK = [
     (PAIRS, "abc", ["a^2 + b^2 + c^2 + a*b*c = 4"]),
     ("a^2*b + b^2*c + c^2*a >= 3*a*b*c", "abc", []),
     ("a^4*b + b^4*c + c^4*d + d^4*a >= a*b*c*d*(a + b + c + d)", "abcd", []),
-    ("a^2*b*(a - b) + b^2*c*(b - c) + c^2*a*(c - a) >= 0", "abc", answers.TRIANGLE),
+    ("a^2*b*(a - b) + b^2*c*(b - c) + c^2*a*(c - a) >= 0", "abc", TRIANGLE),
     ("a^4 + b^4 + c^4 + 2027^4 >= 4*2027*a*b*c", "", []),
 ]
 
@@ -78,7 +78,7 @@ def check_drawn(rng):
     for question, nonnegative, needed in QUICK:
         given = list(needed)
         for choices in [BOUNDS] * rng.choice([2, 4, 20]) + [EQUATIONS] * rng.randint(0, 1):
-            x, y, z = rng.sample(answers.names_in(question), 3)
+            x, y, z = rng.sample(names_in(question), 3)
             given.append(rng.choice(choices).format(x=x, y=y, z=z, n=rng.randint(3, 9)))
         rng.shuffle(given)
         check_proved(question, nonnegative, given)
