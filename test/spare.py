@@ -4,8 +4,8 @@ import functools
 import random
 import time
 
-from answers import TRIANGLE
 from checker import PROVED, Question, ask, names_in
+from known import TRIANGLE
 
 SUM = "a + b + c + d >= 4"
 CYCLE = "a^2*b + b^2*c + c^2*d + d^2*a >= 4"
