@@ -175,7 +175,11 @@ pub fn Polynomial.coefficient(self, monomial: Monomial) -> Integer {
 }
 
 // The degree of the zero polynomial is taken to be 0.
-pub fn Polynomial.degree(self) -> Int { @terms.map(term => term.monomial.degree()).max() else 0 }
+pub fn Polynomial.degree(self) -> Int {
+  var highest = 0
+  for term in @terms { highest = max(highest, term.monomial.degree()) }
+  highest
+}
 
 // Do all of its terms have the same degree?
 pub fn Polynomial.is_homogeneous(self) -> Bool {
